@@ -1,0 +1,68 @@
+// Reads the technician's two lists, of samples and of detectors.
+import csv
+import settings
+import system
+import unicode
+
+// A sample's name is sent to a detector as part of a line, so it mustn't hold a line break.
+pub type Name = Text where is_name(it), "must not be blank or hold a control character"
+
+// A shorter time couldn't be shared between a sample and its background.
+pub type CountingTime = Int where it >= 2, "must be at least 2 seconds"
+
+pub type Percent = F64 where 0.0 < it <= 100.0, "must be above 0 and at most 100"
+
+// In counts per second.
+pub type Rate = F64 where 0.0 <= it <= F64.max_value(), "must be a number that isn't negative"
+
+pub data Sample is csv.Csv { name: Name, target_percent: Percent, cap_seconds: CountingTime }
+
+pub data Detector { name: Name, background_cps: Rate, address: settings.Peer }
+
+data DetectorRow is csv.Csv { name: Name, background_cps: Rate, address: Text }
+
+pub data BadList { message: Text }
+
+fn is_name(text: Str) -> Bool {
+  not text.is_blank() and not text.char_list().any(char => char.is_unsafe_to_print())
+}
+
+fn decode<Row: csv.Csv + Owned>(text: Str) -> List<Row> {
+  csv.decode<Row>(text, ',', csv.RecordOptions { trim_cells: true }) catch e {
+    fail BadList { message: "{e}" }
+  }
+}
+
+// Two rows for one vial or one instrument would let it be used twice at once.
+fn refuse_repeats(what: Str, names: [Text]) {
+  var seen = Set<Text>()
+  for name in names {
+    if not seen.add(unicode.name_key(name)) {
+      fail BadList { message: "the {what} {name} is listed twice" }
+    }
+  }
+}
+
+pub fn parse_samples(text: Str) -> List<Sample> {
+  samples = decode<Sample>(text)
+  if samples.is_empty() { fail BadList { message: "no samples are listed" } }
+  refuse_repeats("sample", samples.map(sample => "{sample.name}"))
+  samples
+}
+
+fn parse_address(text: Str) -> settings.Peer? { settings.parse_peer(try system.Setting.read(text)) }
+
+// The list names hosts to connect to, so this has to be called inside `settings.load`.
+pub fn parse_detectors(text: Str) -> List<Detector> {
+  var detectors = List<Detector>()
+  for row in decode<DetectorRow>(text) {
+    address = parse_address(row.address)
+      else fail BadList { message: "the address of detector {row.name} isn't HOST:PORT" }
+    detectors.push(Detector { name: row.name, background_cps: row.background_cps, address })
+  }
+
+  if detectors.is_empty() { fail BadList { message: "no detectors are listed" } }
+  refuse_repeats("detector", detectors.map(detector => "{detector.name}"))
+  refuse_repeats("address", detectors.map(it => "{it.address.host}:{it.address.port.number()}"))
+  detectors
+}
