@@ -1,0 +1,110 @@
+// One sample's counting: what has been recorded, which count comes next, and when to stop.
+import ./inputs { CountingTime, Sample }
+import ./slices { Split }
+import ./statistics { Estimate, Reading, Subject, Tally }
+
+pub type Verdict = reached_target | hit_cap
+
+pub data Count { subject: Subject, seconds: Int }
+
+pub type Progress {
+  pub readonly sample: Sample,
+  pub readonly tallies: List<Tally> = [],  // The last is for the detector that has the sample now.
+  pub readonly spent_seconds: Int = 0,
+  slice_seconds: CountingTime,
+  listed_rate: F64 = 0.0,
+  rest_of_slice: Split = Split { sample: 0, background: 0 },
+}
+  // The recorded counts never run past the cap, and nor will those that are planned.
+  claim @spent_seconds == @tallies.sum(tally => tally.sample.seconds + tally.background.seconds)
+  claim @spent_seconds >= 0 and @rest_of_slice.sample >= 0 and @rest_of_slice.background >= 0
+  claim @spent_seconds + @rest_of_slice.sample + @rest_of_slice.background <= @sample.cap_seconds
+
+  // Once it has a detector, a sample with time left always has a count planned.
+  claim if not @tallies.is_empty() and @spent_seconds < @sample.cap_seconds {
+    @rest_of_slice.sample + @rest_of_slice.background > 0
+  }
+
+pub fn Progress.new(sample: Sample, slice_seconds: CountingTime) -> Progress {
+  Progress { sample, slice_seconds }
+}
+
+pub fn Progress.estimate(self) -> Estimate? { statistics.estimate(@tallies) }
+
+fn Progress.meets_target(self) -> Bool {
+  @estimate() is some(estimate) and estimate.meets(@sample.target_percent)
+}
+
+// Returns none if the sample needs more counting.
+pub fn Progress.verdict(self) -> Verdict? {
+  claim if result is some(:hit_cap) { @spent_seconds == @sample.cap_seconds }
+  claim if result is none { @spent_seconds < @sample.cap_seconds }
+
+  if @meets_target() { return :reached_target }
+  if @spent_seconds == @sample.cap_seconds { :hit_cap } else { none }
+}
+
+// Starts a new slice on another detector, whose background has to be measured afresh.
+pub fn Progress.move_to(edit self, detector: Size, listed_rate: F64) {
+  claim @tallies == old @tallies + [Tally { detector }]
+
+  tally = Tally { detector }
+  slice = min(@slice_seconds, @sample.cap_seconds - @spent_seconds)
+  @rest_of_slice = slices.split(slice, tally, listed_rate)
+  @listed_rate = listed_rate
+  @tallies.push(tally)
+}
+
+// A slice's background comes first. So if a detector fails halfway through its first slice, no
+// sample count is left without a background to subtract. A count that's aborted stays next.
+pub fn Progress.next_count(self) -> Count {
+  require not @tallies.is_empty() and @spent_seconds < @sample.cap_seconds
+  claim 0 < result.seconds <= @sample.cap_seconds - @spent_seconds
+
+  if @rest_of_slice.background > 0 {
+    Count { subject: :background, seconds: @rest_of_slice.background }
+  } else {
+    Count { subject: :sample, seconds: @rest_of_slice.sample }
+  }
+}
+
+// Whether `after` is `before` with the whole of this count added, and nothing else changed.
+pub spec fn gains(before: Tally, after: Tally, count: Count, reading: Reading) -> Bool {
+  (counted, counted_after, other, other_after) = match count.subject {
+    :sample => (before.sample, after.sample, before.background, after.background)
+    :background => (before.background, after.background, before.sample, after.sample)
+  }
+
+  counted_after.seconds == counted.seconds + count.seconds
+    and counted_after.live_time == counted.live_time + reading.live_time
+    and counted_after.counts == counted.counts + reading.counts
+    and other_after == other
+    and after.detector == before.detector
+}
+
+// Records the reading of `next_count`.
+pub fn Progress.record(edit self, reading: Reading) {
+  require not @tallies.is_empty() and @spent_seconds < @sample.cap_seconds
+  spec last = (old @tallies).size - 1
+  claim @tallies.size == last + 1 and @tallies[..last] == (old @tallies)[..last]
+  claim gains((old @tallies)[last], @tallies[last], (old self).next_count(), reading)
+
+  count = @next_count()
+  edit tally = @tallies[@tallies.size - 1]
+  match count.subject {
+    :sample => {
+      tally.sample = tally.sample.plus(count.seconds, reading)
+      @rest_of_slice.sample = 0
+    }
+    :background => {
+      tally.background = tally.background.plus(count.seconds, reading)
+      @rest_of_slice.background = 0
+    }
+  }
+
+  @spent_seconds += count.seconds
+  if @rest_of_slice.sample == 0 {
+    slice = min(@slice_seconds, @sample.cap_seconds - @spent_seconds)
+    @rest_of_slice = slices.split(slice, tally, @listed_rate)
+  }
+}
