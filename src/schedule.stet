@@ -1,0 +1,193 @@
+// The sample queue, and what each detector is doing. It decides every step, and uses no ports.
+// Samples and detectors are known by their positions in their lists.
+import ./inputs { CountingTime, Name, Sample }
+import ./progress { Count, Progress, gains }
+import ./statistics { Reading }
+
+// After this many aborted counts in a row, a detector leaves its sample to the others. It carries
+// on with the next one, since the fault may be the vial's.
+const max_aborts = 3
+
+pub type Place = queued | on_detector(Size) | done
+pub data Job { progress: Progress, place: Place = :queued }
+
+// To clear a detector is to stop any count and return its sample to the changer. It's only `ready`
+// once it has confirmed that, or has finished a count.
+pub type Activity = unchecked | ready | counting | needs_clearing | out_of_service
+
+// A sample stays a detector's own during its background counts, and between retries.
+pub data Station {
+  name: Name,
+  listed_rate: F64,
+  activity: Activity = :unchecked,
+  sample: Size? = none,
+  aborts_in_a_row: Int = 0,
+}
+
+pub data Order { sample_name: Name, count: Count }
+pub type Step = count(Order) | clear | wait | finish
+
+pub type Schedule {
+  pub readonly jobs: List<Job>,
+  pub readonly stations: List<Station>,
+  pub readonly started: Int = 0,
+  pub readonly recorded: Int = 0,
+  pub readonly aborted: Int = 0,
+  pub readonly is_stopping: Bool = false,
+}
+  // Every count that was started has been recorded or aborted, apart from one for each detector
+  // that's counting now.
+  claim @started == @recorded + @aborted + @stations.count(station => station.activity is :counting)
+
+  // No two detectors have the same sample.
+  claim every first, one in @stations {
+    every second, other in @stations {
+      if first != second and one.sample is not none { one.sample != other.sample }
+    }
+  }
+
+  // A detector's sample is marked as being there, so it can't be taken from the queue.
+  claim every detector, station in @stations {
+    if station.sample is some(sample) {
+      sample < @jobs.size and @jobs[sample].place is :on_detector(holder) and holder == detector
+    }
+  }
+
+pub fn Schedule.new(
+  samples: [Sample],
+  detectors: [(Name, F64)],
+  slice_seconds: CountingTime,
+) -> Schedule {
+  Schedule {
+    jobs: samples.map(sample => Job { progress: Progress(sample, slice_seconds) }),
+    stations: detectors.map(((name, listed_rate)) => Station { name, listed_rate }),
+  }
+}
+
+// From now on no count is started, and each detector is cleared and finishes.
+pub fn Schedule.stop(edit self) { @is_stopping = true }
+
+// A detector that gave up on a sample isn't offered it again, so failures can't go on forever.
+fn Job.is_open_to(self, detector: Size) -> Bool {
+  @place is :queued and not @progress.tallies.any(tally => tally.detector == detector)
+}
+
+fn Station.may_return_a_sample(self) -> Bool {
+  @sample is not none and @activity is not :out_of_service
+}
+
+fn Schedule.take_from_queue(edit self, detector: Size) -> Size? {
+  require @stations[detector].sample is none
+
+  sample = try @jobs.find_where(job => job.is_open_to(detector))
+  @jobs[sample].place = :on_detector(detector)
+  @jobs[sample].progress.move_to(detector, @stations[detector].listed_rate)
+  @stations[detector].sample = sample
+  @stations[detector].aborts_in_a_row = 0
+  sample
+}
+
+fn Schedule.needs_counting(self, sample: Size) -> Bool {
+  not @is_stopping and @jobs[sample].progress.verdict() is none
+}
+
+fn Schedule.step_with_sample(edit self, detector: Size, sample: Size) -> Step {
+  require @stations[detector].activity is :ready
+
+  if not @needs_counting(sample) {
+    @stations[detector].activity = :needs_clearing
+    return :clear
+  }
+
+  progress = @jobs[sample].progress
+  order = Order { sample_name: progress.sample.name, count: progress.next_count() }
+  @stations[detector].activity = :counting
+  @started += 1
+  :count(order)
+}
+
+// Returns what a detector should do now. After `:wait`, ask again once another has reported.
+pub fn Schedule.next_step(edit self, detector: Size) -> Step {
+  require @stations[detector].activity is not :counting
+
+  // A count goes only to a detector that's known to be idle, which is then marked as counting.
+  claim if result is :count(_) { (old @stations)[detector].activity is :ready }
+  claim (result is :count(_)) == (@stations[detector].activity is :counting)
+
+  // It's for that detector's own sample, and fits in the time that the sample has left.
+  claim if result is :count(order) {
+    @stations[detector].sample is some(sample)
+      and order.sample_name == @jobs[sample].progress.sample.name
+      and order.count.seconds + @jobs[sample].progress.spent_seconds
+        <= @jobs[sample].progress.sample.cap_seconds
+  }
+
+  if @stations[detector].activity is :out_of_service { return :finish }
+  if @stations[detector].activity is not :ready { return :clear }
+  if @stations[detector].sample is some(sample) { return @step_with_sample(detector, sample) }
+  if @is_stopping { return :finish }
+
+  // An earlier run that was killed may have left any sample in a detector.
+  if @stations.any(station => station.activity is :unchecked) { return :wait }
+
+  if @take_from_queue(detector) is some(sample) { return @step_with_sample(detector, sample) }
+  if @stations.any(station => station.may_return_a_sample()) { :wait } else { :finish }
+}
+
+pub fn Schedule.record(edit self, detector: Size, reading: Reading) {
+  require @stations[detector].activity is :counting
+  claim @recorded == old @recorded + 1 and @aborted == old @aborted
+
+  // The whole reading goes to the detector's own sample, and nothing goes to any other.
+  claim @jobs.size == (old @jobs).size
+  claim every sample, job in @jobs {
+    earlier = (old @jobs)[sample].progress
+    if (old @stations)[detector].sample is some(own) and own == sample {
+      last = earlier.tallies.size - 1
+      gains(earlier.tallies[last], job.progress.tallies[last], earlier.next_count(), reading)
+    } else {
+      identical(job.progress, earlier)
+    }
+  }
+
+  sample = @stations[detector].sample else panic("a detector that's counting has a sample")
+  @jobs[sample].progress.record(reading)
+  @stations[detector].activity = :ready
+  @stations[detector].aborts_in_a_row = 0
+  @recorded += 1
+}
+
+pub fn Schedule.abort(edit self, detector: Size) {
+  require @stations[detector].activity is :counting
+  claim @aborted == old @aborted + 1 and @recorded == old @recorded
+
+  // Nothing of the count is kept. It may still be running, so the detector has to be cleared.
+  claim identical(@jobs, old @jobs)
+  claim @stations[detector].activity is :needs_clearing
+
+  @stations[detector].activity = :needs_clearing
+  @stations[detector].aborts_in_a_row += 1
+  @aborted += 1
+}
+
+// The detector has confirmed that it's idle and empty. This is the only way that a sample leaves.
+pub fn Schedule.confirm_cleared(edit self, detector: Size) {
+  require @stations[detector].activity is :unchecked | :needs_clearing
+
+  @stations[detector].activity = :ready
+  sample = @stations[detector].sample else return
+  if @needs_counting(sample) and @stations[detector].aborts_in_a_row < max_aborts { return }
+
+  @stations[detector].sample = none
+  @jobs[sample].place = if @jobs[sample].progress.verdict() is none { :queued } else { :done }
+}
+
+// The detector couldn't be cleared.
+pub fn Schedule.retire(edit self, detector: Size) {
+  require @stations[detector].activity is :unchecked | :needs_clearing
+
+  // Its sample may still be inside, so no other detector can have it.
+  claim @stations[detector].sample == (old @stations)[detector].sample
+
+  @stations[detector].activity = :out_of_service
+}
