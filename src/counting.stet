@@ -1,0 +1,97 @@
+// Runs all the detectors at once, each in a task that asks the scheduler for work.
+import system
+import tasks
+import server/mailbox
+import ./schedule { Order, Schedule }
+import ./scheduler { Inbox, StartedCount }
+import ./statistics { Reading }
+
+const clear_attempts = 3
+const pause_between_attempts = 10s
+
+// How long a changer may take to move a vial, beyond any counting time.
+pub const handling_time = 2m
+
+pub data Fault { reason: Text }
+
+// One detector's hardware. Its calls are given a time limit, and have to fail if it runs out.
+pub trait Instrument {
+  // Stops any count, and returns any sample to the changer.
+  clear(edit self) fails Fault
+
+  // Loads the sample, or unloads it for a background count, and counts for the preset time.
+  count(edit self, order: Order) -> Reading fails Fault
+}
+
+fn warn(name: Str, message: Str) {
+  Log.line("countq: {system.unquoted_line("{name}: {message}")}")
+}
+
+fn take_reading(edit instrument: any Instrument, order: Order) -> Reading {
+  preset = Duration.from_seconds(order.count.seconds)
+  reading = tasks.limit_waits(preset + handling_time, () => instrument.count(order))
+  if reading.live_time > preset {
+    fail Fault { reason: "it reported a live time of {reading.live_time} in {preset}" }
+  }
+
+  reading
+}
+
+fn run_count(edit instrument: any Instrument, name: Str, take count: StartedCount) {
+  reading = take_reading(edit instrument, count.order) catch fault {
+    reason = if tasks.is_canceled() { "the run was stopped" } else { fault.reason[..] }
+    subject = count.order.count.subject
+    warn(name, "aborted a {subject} count for {count.order.sample_name}: {reason}")
+    return count.abort()
+  }
+
+  count.record(reading)
+}
+
+// Returns whether the detector confirmed it. A run that's being stopped still makes one attempt.
+fn clear(edit instrument: any Instrument, name: Str) -> Bool {
+  for attempt in 0..clear_attempts {
+    if attempt > 0 and tasks.sleep(pause_between_attempts) is not :woke { break }
+    tasks.uncanceled(handling_time, () => instrument.clear()) catch fault {
+      warn(name, "couldn't be cleared: {fault.reason}")
+      continue
+    }
+
+    return true
+  }
+
+  false
+}
+
+fn run_detector(take instrument: any Instrument, detector: Size, name: Str) {
+  loop {
+    match scheduler.next_work(detector) {
+      :count(count) => run_count(edit instrument, name, count)
+      :clear => if clear(edit instrument, name) {
+        scheduler.confirm_cleared(detector)
+      } else {
+        warn(name, "out of service")
+        scheduler.retire(detector)
+      }
+      :finish => return
+    }
+  }
+}
+
+// Counts until there's nothing left to do. If it's canceled, it aborts the counts that are running
+// and clears the detectors.
+pub fn run<I: Instrument + Owned>(
+  edit schedule: Schedule,
+  instrument_at: concurrent fn(Size) -> I,
+) {
+  names = schedule.stations.map(station => station.name)
+  with Inbox = mailbox.new() {
+    _ = tasks.all(
+      () => scheduler.serve(edit schedule),
+      () => {
+        tasks.each_index(names.size, at => run_detector(instrument_at(at), at, names[at]))
+        Inbox.close()
+      },
+    )
+  }
+}

@@ -1,0 +1,187 @@
+// These tests run the real tasks against a bench of fake detectors. The bench does whatever it's
+// told, even if that breaks a rule, and keeps its own books.
+import sim
+import ./inputs { Name, Sample }
+import ./statistics { Subject }
+
+table Vial | net_rate: Int | cap_seconds: Int {
+  hot      | 99            | 600
+  warm     | 8             | 600
+  blank    | 0             | 100
+}
+
+// A count that hangs or breaks off goes on running until the detector is cleared.
+type Mishap = nothing | hangs | breaks_off | too_much_live_time
+
+data Chamber { running: Int = 0, holds: Text? = none }
+data Delivered { detector: Size, order: Order, reading: Reading }
+
+shared port Bench = FakeBench { begin, end, empty, next_mishap, is_sound, books }
+
+data FakeBench {
+  mishaps: List<Mishap> = [],
+  chambers: List<Chamber> = List.filled(3, Chamber {}),
+  mishap_count: Int = 0,
+  begun: Int = 0,
+  delivered: List<Delivered> = [],
+}
+
+fn FakeBench.begin(edit self, detector: Size, order: Order) {
+  edit chamber = @chambers[detector]
+  expect chamber.holds is none or chamber.holds == order.sample_name
+  chamber.running += 1
+  chamber.holds = order.sample_name
+  @begun += 1
+}
+
+fn FakeBench.end(edit self, delivered: Delivered) {
+  @chambers[delivered.detector].running -= 1
+  @delivered.push(delivered)
+}
+
+fn FakeBench.empty(edit self, detector: Size) { @chambers[detector] = Chamber {} }
+
+fn FakeBench.next_mishap(edit self, is_injected: Bool) -> Mishap {
+  mishap: Mishap = if is_injected { :breaks_off } else { @mishaps.pop() else :nothing }
+  if mishap is not :nothing { @mishap_count += 1 }
+  mishap
+}
+
+fn FakeBench.books(self) -> FakeBench { self }
+
+// No detector holds two counts, and no sample is in two detectors.
+fn FakeBench.is_sound(self) -> Bool {
+  held = @chambers.filter_map(chamber => chamber.holds)
+  @chambers.all(chamber => chamber.running <= 1) and Set.of(held).size == held.size
+}
+
+data FakeInstrument { detector: Size }
+
+fn next_mishap(place: Str) -> Mishap { Bench.next_mishap(sim.should_fail(place)) }
+
+fn pass_time(time: Duration) {
+  if tasks.sleep(time) is not :woke { fail Fault { reason: "no answer" } }
+}
+
+FakeInstrument is Instrument {
+  fn clear(edit self) {
+    mishap = next_mishap("clear")
+    pass_time(if mishap is :hangs { forever } else { 1s })
+    if mishap is :breaks_off { fail Fault { reason: "jammed" } }
+    Bench.empty(@detector)
+  }
+
+  fn count(edit self, order: Order) -> Reading {
+    Bench.begin(@detector, order)
+    mishap = next_mishap("count")
+    preset = 1s * order.count.seconds
+    pass_time(if mishap is :hangs { forever } else { preset })
+    if mishap is :breaks_off { fail Fault { reason: "high voltage tripped" } }
+    if mishap is :too_much_live_time { return Reading { live_time: preset + 1ms, counts: 7 } }
+
+    vial = Vial.from_name(order.sample_name) else panic("only vials are listed")
+    rate = 1 + @detector + if order.count.subject is :sample { vial.net_rate } else { 0 }
+    reading = Reading { live_time: preset, counts: rate * order.count.seconds }
+    Bench.end(Delivered { detector: @detector, order, reading })
+    reading
+  }
+}
+
+fn count_vials(detector_count: Size) -> Schedule {
+  samples =
+    Vial.all.map(it => Sample { name: it.name, target_percent: 5.0, cap_seconds: it.cap_seconds })
+  detectors = List.filled_by(detector_count, at => (Name("D{at}"), F64(at + 1)))
+  var schedule = Schedule(samples, detectors, 60)
+  always(() => Bench.is_sound(), () => run(edit schedule, detector => FakeInstrument { detector }))
+  schedule
+}
+
+// What was recorded is exactly what the detectors delivered, and every other count was aborted.
+fn expect_books_balance(schedule: Schedule) {
+  books = Bench.books()
+  expect schedule.recorded == books.delivered.size
+  expect schedule.aborted == books.begun - books.delivered.size
+
+  for job in schedule.jobs {
+    own = books.delivered.filter(it => it.order.sample_name == job.progress.sample.name)
+    expect own.sum(it => it.order.count.seconds) == job.progress.spent_seconds
+    for tally in job.progress.tallies {
+      for subject in Subject.all {
+        total = if subject is :sample { tally.sample } else { tally.background }
+        counts =
+          own.filter(it => it.detector == tally.detector and it.order.count.subject == subject)
+        expect total.counts == counts.sum(it => it.reading.counts)
+        expect total.live_time.ms() == counts.sum(it => it.reading.live_time.ms())
+      }
+    }
+  }
+
+  for detector, station in schedule.stations {
+    expect station.activity is :out_of_service or books.chambers[detector] == Chamber {}
+  }
+}
+
+// A sample is unfinished only if it's stuck in a detector, or every working one has tried it.
+fn expect_nothing_neglected(schedule: Schedule) {
+  for job in schedule.jobs {
+    if job.progress.verdict() is not none { continue }
+    if job.place is :on_detector(detector) {
+      expect schedule.stations[detector].activity is :out_of_service
+      continue
+    }
+
+    for detector, station in schedule.stations {
+      has_tried = job.progress.tallies.any(tally => tally.detector == detector)
+      expect has_tried or station.activity is :out_of_service
+    }
+  }
+}
+
+test "the detectors count at the same time" with Bench = FakeBench {} {
+  began = Clock.monotonic()
+  schedule = count_vials(3)
+  expect schedule.jobs.map(job => job.progress.spent_seconds) == [60, 139, 100]
+  expect Clock.monotonic() - began < 150s
+  expect_books_balance(schedule)
+}
+
+test "in any order, the books balance, and two failures cost no sample its result"
+    with Bench = FakeBench {} {
+  schedule = simulate(() => count_vials(2))
+  expect_books_balance(schedule)
+  expect_nothing_neglected(schedule)
+
+  // The simulation also fails long runs of calls, which may leave no detector to count on.
+  if Bench.books().mishap_count <= 2 {
+    expect schedule.jobs.map(job => job.progress.verdict())
+      == [some(:reached_target), some(:reached_target), some(:hit_cap)]
+  }
+}
+
+type DetectorCount = Int where 1 <= it <= 3
+
+test "however the detectors fail, nothing is half-recorded or forgotten" (
+  mishaps: List<Mishap>,
+  detector_count: DetectorCount,
+) with Bench = FakeBench { mishaps } {
+  schedule = count_vials(detector_count)
+  expect_books_balance(schedule)
+  expect_nothing_neglected(schedule)
+  for vial in Vial.all {
+    if schedule.jobs[Int(vial)].progress.estimate() is some(estimate) {
+      expect (estimate.net_rate - F64(vial.net_rate)).abs() < 1e-9
+    }
+  }
+}
+
+type StopSecond = Int where 0 <= it <= 200
+
+test "a run that's stopped at any time ends every count, and clears the detectors" (
+  second: StopSecond,
+  mishaps: List<Mishap>,
+) with Bench = FakeBench { mishaps } {
+  began = Clock.monotonic()
+  schedule = tasks.cancel_when(() => count_vials(2), () => sim.sleep(1s * second))
+  expect_books_balance(schedule)
+  expect Clock.monotonic() - began < 1s * second + handling_time * 2
+}

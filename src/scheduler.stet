@@ -1,0 +1,82 @@
+// The task that owns the schedule, and the calls by which detector tasks reach it.
+//
+// A count can only be started and ended through this module. A cancel interrupts none of these
+// calls, so the scheduler hears how every count ended even while the run is being stopped.
+import server/mailbox
+import tasks
+import ./schedule { Order, Schedule, Step }
+import ./statistics { Reading }
+
+type Message = ask | record(Reading) | abort | confirm_cleared | retire | stop
+pub type Request { detector: Size, message: Message }
+
+// Only `:ask` is answered with a step.
+pub shared port Inbox = mailbox.Mailbox<Request, Step?>
+
+// Whoever is given one of these has to call `record` or `abort`.
+pub unique type StartedCount { detector: Size, pub readonly order: Order } must finish
+
+pub unique type Work = count(StartedCount) | clear | finish
+
+fn send(detector: Size, message: Message) -> Step? {
+  tasks.uncanceled(forever, () => mailbox.call(Inbox, Request { detector, message })) catch e {
+    panic("the scheduler outlives the detector tasks: {e}")
+  }
+}
+
+// Waits until there's something for this detector to do.
+pub fn next_work(detector: Size) -> Work {
+  if tasks.is_canceled() { _ = send(detector, :stop) }
+  match send(detector, :ask) {
+    some(:count(order)) => :count(StartedCount { detector, order })
+    some(:clear) => :clear
+    some(:finish) => :finish
+    some(:wait) | none => panic("the scheduler holds its answer until it has a step")
+  }
+}
+
+pub fn StartedCount.record(take self, reading: Reading) {
+  StartedCount { detector, .. } = take self
+  _ = send(detector, :record(reading))
+}
+
+pub fn StartedCount.abort(take self) {
+  StartedCount { detector, .. } = take self
+  _ = send(detector, :abort)
+}
+
+pub fn confirm_cleared(detector: Size) { _ = send(detector, :confirm_cleared) }
+
+pub fn retire(detector: Size) { _ = send(detector, :retire) }
+
+data Asker { ticket: mailbox.Ticket, detector: Size }
+
+// Answers those who have something to do, and returns the others.
+fn hand_out_work(edit schedule: Schedule, askers: [Asker]) -> List<Asker> {
+  var still_waiting = List<Asker>()
+  for asker in askers {
+    step = schedule.next_step(asker.detector)
+    if step is :wait { still_waiting.push(asker) } else { Inbox.reply(asker.ticket, step) }
+  }
+
+  still_waiting
+}
+
+// Answers the detector tasks until the inbox is closed.
+pub fn serve(edit schedule: Schedule) {
+  var askers = List<Asker>()
+  while tasks.uncanceled(forever, () => mailbox.receive(Inbox)) is some((ticket, request)) {
+    detector = request.detector
+    match request.message {
+      :ask => askers.push(Asker { ticket, detector })
+      :record(reading) => schedule.record(detector, reading)
+      :abort => schedule.abort(detector)
+      :confirm_cleared => schedule.confirm_cleared(detector)
+      :retire => schedule.retire(detector)
+      :stop => schedule.stop()
+    }
+
+    if request.message is not :ask { Inbox.reply(ticket, none) }
+    askers = hand_out_work(edit schedule, askers)
+  }
+}
