@@ -1,0 +1,86 @@
+// The technician's report of a run.
+import unicode
+import ./progress { Progress }
+import ./schedule { Job, Schedule }
+import ./statistics { Estimate }
+
+const headings: List<Text> = [
+  "Sample", "Net cps", "± cps", "± %", "Target %", "Sample live s", "Background live s", "Detector",
+  "Result",
+]
+
+// The decimal places that show two significant digits of a positive number.
+fn places_for(value: F64) -> Int {
+  magnitude = value.log10().floor().to_int() else panic("an uncertainty is positive and finite")
+  max(1 - magnitude, 0)
+}
+
+fn estimate_cells(estimate: Estimate) -> List<Text> {
+  places = places_for(estimate.uncertainty)
+  percent = estimate.relative_percent().map(it => it.to_fixed(max(places_for(it), 2)))
+  [estimate.net_rate.to_fixed(places), estimate.uncertainty.to_fixed(places), percent else "-"]
+}
+
+fn result_text(progress: Progress) -> Str {
+  match progress.verdict() {
+    some(:reached_target) => "reached target"
+    some(:hit_cap) => "hit cap"
+    none => "unfinished"
+  }
+}
+
+fn row(schedule: Schedule, progress: Progress) -> List<Text> {
+  tallies = progress.tallies
+  detectors = tallies
+    .filter(tally => not tally.sample.is_empty())
+    .map(tally => "{schedule.stations[tally.detector].name}")
+
+  var cells: List<Text> = [progress.sample.name]
+  cells.append(progress.estimate().map(estimate => estimate_cells(estimate)) else ["-", "-", "-"])
+  cells.append([
+    "{progress.sample.target_percent}",
+    tallies.sum(tally => tally.sample.live_time.float_seconds()).to_fixed(1),
+    tallies.sum(tally => tally.background.live_time.float_seconds()).to_fixed(1),
+    if detectors.is_empty() { "-" } else { detectors.join("+") },
+    result_text(progress),
+  ])
+  cells
+}
+
+fn sample_names(schedule: Schedule, is_listed: fn(Job) -> Bool) -> List<Text> {
+  schedule.jobs.filter(is_listed).map(job => "{job.progress.sample.name}")
+}
+
+fn summary(schedule: Schedule) -> Text {
+  capped = sample_names(schedule, job => job.progress.verdict() is some(:hit_cap))
+  var text = "Hit the time cap: {if capped.is_empty() { "none" } else { capped.join(", ") }}\n"
+
+  unfinished = sample_names(schedule, job => job.progress.verdict() is none)
+  if not unfinished.is_empty() { text.add("Unfinished: {unfinished.join(", ")}\n") }
+
+  for station in schedule.stations {
+    if station.activity is not :out_of_service { continue }
+    text.add("Out of service: {station.name}")
+    if station.sample is some(sample) {
+      text.add(", which may still hold {schedule.jobs[sample].progress.sample.name}")
+    }
+
+    text.add("\n")
+  }
+
+  text
+    + "Counts: {schedule.started} started, {schedule.recorded} recorded, {schedule.aborted} aborted\n"
+}
+
+pub fn text(schedule: Schedule) -> Text {
+  var rows: List<List<Text>> = [headings]
+  for job in schedule.jobs { rows.push(row(schedule, job.progress)) }
+  results = unicode.format_table(rows, [:left, :right, :right, :right, :right, :right, :right])
+  "{results}\n{summary(schedule)}"
+}
+
+// Whether every sample has its verdict, and every detector is in working order.
+pub fn is_all_well(schedule: Schedule) -> Bool {
+  schedule.jobs.all(job => job.progress.verdict() is not none)
+    and schedule.stations.all(station => station.activity is not :out_of_service)
+}

@@ -1,0 +1,63 @@
+import ./inputs { Sample }
+import ./statistics { Reading }
+
+fn Schedule.count(edit self, detector: Size, live_time: Duration, counts: Int) {
+  expect @next_step(detector) is :count(_)
+  @record(detector, Reading { live_time, counts })
+}
+
+fn Schedule.clear(edit self, detector: Size) {
+  expect @next_step(detector) is :clear
+  @confirm_cleared(detector)
+}
+
+test "the report shows each sample's result, and what needs attention" {
+  samples = ["hot", "blank", "stuck", "later"].map(name => Sample {
+    name,
+    target_percent: 2.5,
+    cap_seconds: 200,
+  })
+
+  var schedule = Schedule(samples, [("A", 1.0), ("B", 1.0)], 200)
+  for detector in 0..2 { schedule.clear(detector) }
+
+  schedule.count(0, 100s, 400)
+  schedule.count(0, 50s, 2400)
+  schedule.count(1, 100s, 9)
+  schedule.count(1, 100s, 7)
+  schedule.clear(1)
+  schedule.count(1, 99.5s, 8)
+  expect schedule.next_step(1) is :count(_)
+  schedule.abort(1)
+  schedule.retire(1)
+
+  expect not is_all_well(schedule)
+  expect text(schedule) == """
+    Sample  Net cps  ± cps   ± %  Target %  Sample live s  Background live s  Detector  Result
+    hot        44.0    1.0  2.27       2.5           50.0              100.0  A         reached target
+    blank    -0.020  0.040     -       2.5          100.0              100.0  B         hit cap
+    stuck         -      -     -       2.5            0.0               99.5  -         unfinished
+    later         -      -     -       2.5            0.0                0.0  -         unfinished
+
+    Hit the time cap: blank
+    Unfinished: stuck, later
+    Out of service: B, which may still hold stuck
+    Counts: 6 started, 5 recorded, 1 aborted
+
+    """
+}
+
+test "a rate is shown to two digits of its uncertainty" {
+  expect estimate_cells(Estimate { net_rate: 0.0123456, uncertainty: 0.000567 })
+    == ["0.01235", "0.00057", "4.59"]
+  expect estimate_cells(Estimate { net_rate: 1234567.8, uncertainty: 123.4 })
+    == ["1234568", "123", "0.0100"]
+}
+
+test "any readings can be reported" (sample: Reading, background: Reading) {
+  var schedule =
+    Schedule([Sample { name: "s", target_percent: 1.0, cap_seconds: 2 }], [("A", 0.0)], 2)
+  schedule.clear(0)
+  for reading in [background, sample] { schedule.count(0, reading.live_time, reading.counts) }
+  expect is_all_well(schedule) and text(schedule).contains("2 recorded")
+}
