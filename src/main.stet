@@ -1,17 +1,24 @@
-// countq SAMPLES DETECTORS
+// The command line of countq: reads the two lists, runs the detectors and prints the report.
 import cli
 import io
 import settings
 import system
-import ./inputs { BadList, Detector, Sample }
+import ./counting
+import ./inputs { BadList, CountingTime, Detector, Sample }
+import ./link { Link }
+import ./report
+import ./schedule { Schedule }
 
 // Counts each sample until it reaches its target uncertainty or its time cap.
 data Options {
-  samples: cli.File,    // a CSV file with name, target_percent and cap_seconds
-  detectors: cli.File,  // a CSV file with name, background_cps and address
+  samples: cli.File,         // a CSV file with name, target_percent and cap_seconds
+  detectors: cli.File,       // a CSV file with name, background_cps and address
+  slice: CountingTime = 60,  // the seconds in a slice, which a sample shares with its background
 }
 
-Options is cli.Cli { samples as "SAMPLES", detectors as "DETECTORS" }
+Options is cli.Cli {
+  samples as "SAMPLES", detectors as "DETECTORS", slice as "--slice SECONDS"
+}
 
 // A reason not to start counting.
 data Refusal { message: Text }
@@ -38,8 +45,14 @@ fn read_detectors() -> List<Detector> {
 fn run(options: Options) -> u8 {
   samples = read_samples(options.samples.path())
   detectors = read_detectors()
-  Console.print("samples: {samples.size}, detectors: {detectors.size}")
-  0
+  var schedule = Schedule(samples, detectors.map(it => (it.name, it.background_cps)), options.slice)
+  counting.run(edit schedule, at => Link(detectors[at].address))
+
+  io.write_stdout(report.text(schedule)) catch e {
+    return io.report(3, "countq: the report was lost: {e}")
+  }
+
+  if report.is_all_well(schedule) { 0 } else { 1 }
 }
 
 fn main() -> u8 {

@@ -1,12 +1,15 @@
 // These tests run the real main on a simulated machine.
-import server/scenarios { CommandResult, run_command, write_file }
+import server/scenarios { CommandResult, run_command, start_command, wait, write_file }
+import ./fake_detectors { FakeRack, Rack }
 
 const sample_header = "name,target_percent,cap_seconds\n"
 const detector_header = "name,background_cps,address\n"
 
-fn with_lists(scene: fn()) {
-  scenarios.run(main, autostart: false, () => {
-    write_file("samples.csv", "{sample_header}hot,1,3600\nblank,5,600\n")
+with Rack = FakeRack.new()
+
+fn with_lab(scene: fn()) {
+  scenarios.run(main, autostart: false, beside: fake_detectors.serve, () => {
+    write_file("samples.csv", "{sample_header}hot,1,3600\nblank,5,120\n")
     write_file("detectors.csv", "{detector_header}A,1,127.0.0.1:7001\nB,4,127.0.0.1:7002\n")
     scene()
   })
@@ -26,14 +29,8 @@ fn expect_bad_detectors(rows: Str, message: Str) {
   expect_refusal("detectors.csv", "{detector_header}{rows}", message)
 }
 
-test "both lists are read" with scenarios {
-  with_lists(() => {
-    expect run_command("samples.csv detectors.csv").stdout == "samples: 2, detectors: 2\n"
-  })
-}
-
 test "a bad sample list is refused" with scenarios {
-  with_lists(() => {
+  with_lab(() => {
     expect_bad_samples("", "no samples are listed")
     expect_bad_samples("a,5,60\n A ,5,60", "the sample A is listed twice")
     expect_bad_samples("a,0,60", "target_percent: must be above 0 and at most 100, on line 2")
@@ -49,7 +46,7 @@ test "a bad sample list is refused" with scenarios {
 }
 
 test "a bad detector list is refused" with scenarios {
-  with_lists(() => {
+  with_lab(() => {
     expect_bad_detectors("", "no detectors are listed")
     expect_bad_detectors("A,1,a:1\nA,1,b:1", "the detector A is listed twice")
     expect_bad_detectors("A,1,a:1\nB,1,A:01", "the address A:1 is listed twice")
@@ -58,5 +55,79 @@ test "a bad detector list is refused" with scenarios {
       "A,-1,a:1",
       "background_cps: must be a number that isn't negative, on line 2",
     )
+  })
+}
+
+fn count() -> CommandResult {
+  always(() => Rack.is_sound(), () => run_command("samples.csv detectors.csv"))
+}
+
+test "samples are counted on the detectors, and reported" with scenarios {
+  with_lab(() => {
+    expect count() == CommandResult {
+      stdout: """
+        Sample  Net cps  ± cps   ± %  Target %  Sample live s  Background live s  Detector  Result
+        hot       400.0    3.7  0.92         1           30.0               30.0  A         reached target
+        blank      0.00   0.37     -         5           60.0               60.0  B         hit cap
+
+        Hit the time cap: blank
+        Counts: 6 started, 6 recorded, 0 aborted
+
+        """,
+    }
+
+    expect Rack.commands(0) == ["1 CLEAR", "2 BACKGROUND 30", "3 SAMPLE 30 hot", "4 CLEAR"]
+  })
+}
+
+test "--slice sets the length of a slice" with scenarios {
+  with_lab(() => {
+    expect run_command("samples.csv detectors.csv --slice 1").exit_code == 2
+    expect run_command("samples.csv detectors.csv --slice 100").exit_code == 0
+    expect Rack.commands(0)[1] == "2 BACKGROUND 50"
+  })
+}
+
+table BadReply | text: Str?                  | reason: Str {
+  fault        | "3 FAULT no high voltage\n" | "no high voltage"
+  cut_short    | "3 DONE 30 12"              | "the connection was lost"
+  no_counts    | "3 DONE 30\n"               | "unexpected reply: 3 DONE 30"
+  stale        | "2 DONE 30 30\n"            | "unexpected reply: 2 DONE 30 30"
+  too_long     | "3 DONE 31 9\n"             | "it reported a live time of 31s in 30s"
+  hang_up      | ""                          | "it closed the connection"
+  silence      | none                        | "timed out"
+}
+
+test "a count that goes wrong is discarded and made again" with scenarios {
+  reply = each(BadReply.all)
+  with_lab(() => {
+    Rack.sabotage("3 SAMPLE 30 hot", reply.text)
+    result = count()
+    expect result.stderr == "countq: A: aborted a sample count for hot: {reply.reason}\n"
+    expect result.stdout.contains(
+      "400.0    3.7  0.92         1           30.0               30.0  A"
+    )
+    expect result.stdout.contains("7 started, 6 recorded, 1 aborted") and result.exit_code == 0
+  })
+}
+
+test "a detector that's switched off leaves the samples to the others" with scenarios {
+  with_lab(() => {
+    write_file("detectors.csv", "{detector_header}A,1,127.0.0.1:7999\nB,4,127.0.0.1:7002\n")
+    result = count()
+    expect result.stdout.ends_with(
+      "Hit the time cap: blank\nOut of service: A\nCounts: 6 started, 6 recorded, 0 aborted\n"
+    )
+    expect result.exit_code == 1 and result.stderr.count("A: couldn't be cleared") == 3
+  })
+}
+
+test "a run that was killed leaves no count behind to overlap the next run's" with scenarios {
+  with_lab(() => {
+    killed = start_command("samples.csv detectors.csv --slice 3000")
+    wait(10s)
+    killed.signal(:kill)
+    expect not Rack.is_empty()
+    expect count().exit_code == 0 and Rack.is_empty()
   })
 }

@@ -2,8 +2,8 @@
 //
 // A count can only be started and ended through this module. A cancel interrupts none of these
 // calls, so the scheduler hears how every count ended even while the run is being stopped.
-import server/mailbox
 import tasks
+import server/mailbox
 import ./schedule { Order, Schedule, Step }
 import ./statistics { Reading }
 
