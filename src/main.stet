@@ -2,12 +2,17 @@
 import cli
 import io
 import settings
+import sockets
 import system
+import tasks
 import ./counting
 import ./inputs { BadList, CountingTime, Detector, Sample }
 import ./link { Link }
 import ./report
 import ./schedule { Schedule }
+
+// After a signal, a detector may have to finish being cleared, and then be cleared once more.
+const time_to_stop = counting.handling_time * 2 + 1m
 
 // Counts each sample until it reaches its target uncertainty or its time cap.
 data Options {
@@ -48,7 +53,8 @@ fn run(options: Options) -> u8 {
   var schedule = Schedule(samples, detectors.map(it => (it.name, it.background_cps)), options.slice)
   counting.run(edit schedule, at => Link(detectors[at].address))
 
-  io.write_stdout(report.text(schedule)) catch e {
+  // A run that was stopped still reports what it has.
+  tasks.uncanceled(forever, () => io.write_stdout(report.text(schedule))) catch e {
     return io.report(3, "countq: the report was lost: {e}")
   }
 
@@ -57,5 +63,10 @@ fn run(options: Options) -> u8 {
 
 fn main() -> u8 {
   options = cli.read<Options>("countq") catch e { return cli.report(e) }
-  run(options) catch e { io.report(2, "countq: {system.unquoted_line(e.message)}") }
+  (exit_code, received) = sockets.until_signal([:int, :term, :hup], time_to_stop, () => {
+    run(options) catch e { io.report(2, "countq: {system.unquoted_line(e.message)}") }
+  })
+
+  if received is some(signal) { Signals.exit_with_signal(signal) }
+  exit_code
 }

@@ -131,3 +131,33 @@ test "a run that was killed leaves no count behind to overlap the next run's" wi
     expect count().exit_code == 0 and Rack.is_empty()
   })
 }
+
+test "a signal aborts the running counts, empties the detectors and reports the rest"
+    with scenarios {
+  with_lab(() => {
+    write_file("samples.csv", "{sample_header}hot,0.1,3600\n")
+    process = start_command("samples.csv detectors.csv")
+    wait(70s)
+    process.signal(:int)
+
+    expect process.wait_for_exit(5s) == 130 and Rack.is_empty()
+    expect process.stderr() == "countq: A: aborted a sample count for hot: the run was stopped\n"
+    expect process.stdout() == """
+      Sample  Net cps  ± cps   ± %  Target %  Sample live s  Background live s  Detector  Result
+      hot       400.0    3.7  0.92       0.1           30.0               30.0  A         unfinished
+
+      Hit the time cap: none
+      Unfinished: hot
+      Counts: 3 started, 2 recorded, 1 aborted
+
+      """
+  })
+}
+
+test "a report that can't be written is an error" with scenarios {
+  with_lab(() => {
+    process = start_command("samples.csv detectors.csv")
+    process.close_output()
+    expect process.wait_for_exit(1h) == 3 and process.stderr().contains("the report was lost")
+  })
+}
