@@ -15,7 +15,12 @@ pub type Percent = F64 where 0.0 < it <= 100.0, "must be above 0 and at most 100
 // In counts per second.
 pub type Rate = F64 where 0.0 <= it <= F64.max_value(), "must be a number that isn't negative"
 
-pub data Sample is csv.Csv { name: Name, target_percent: Percent, cap_seconds: CountingTime }
+pub data Sample is csv.Csv {
+  name: Name,
+  target_percent: Percent,
+  cap_seconds: CountingTime,
+  expected_cps: Rate? = none,  // The net rate that a simulated detector gives it.
+}
 
 pub data Detector { name: Name, background_cps: Rate, address: settings.Peer }
 
@@ -28,9 +33,8 @@ fn is_name(text: Str) -> Bool {
 }
 
 fn decode<Row: csv.Csv + Owned>(text: Str) -> List<Row> {
-  csv.decode<Row>(text, ',', csv.RecordOptions { trim_cells: true }) catch e {
-    fail BadList { message: "{e}" }
-  }
+  options = csv.RecordOptions { trim_cells: true, allow_missing: ["expected_cps"] }
+  csv.decode<Row>(text, ',', options) catch e { fail BadList { message: "{e}" } }
 }
 
 // Two rows for one vial or one instrument would let it be used twice at once.

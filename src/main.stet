@@ -10,6 +10,7 @@ import ./inputs { BadList, CountingTime, Detector, Sample }
 import ./link { Link }
 import ./report
 import ./schedule { Schedule }
+import ./simulated { SimulatedDetector }
 
 // After a signal, a detector may have to finish being cleared, and then be cleared once more.
 const time_to_stop = counting.handling_time * 2 + 1m
@@ -19,6 +20,7 @@ data Options {
   samples: cli.File,         // a CSV file with name, target_percent and cap_seconds
   detectors: cli.File,       // a CSV file with name, background_cps and address
   slice: CountingTime = 60,  // the seconds in a slice, which a sample shares with its background
+  simulate: Bool,            // rehearse on simulated detectors, with each sample's expected_cps
 }
 
 Options is cli.Cli {
@@ -47,14 +49,32 @@ fn read_detectors() -> List<Detector> {
   })
 }
 
+fn rehearse(edit schedule: Schedule, samples: [Sample], detectors: [Detector]) {
+  var net_rates = Map<Text, F64>()
+  for sample in samples {
+    net_rates[sample.name] = sample.expected_cps
+      else fail Refusal { message: "--simulate needs an expected_cps for {sample.name}" }
+  }
+
+  counting.run(edit schedule, at => {
+    SimulatedDetector(detectors[at].background_cps, net_rates, Random.bytes(8).load_le64(0))
+  })
+}
+
 fn run(options: Options) -> u8 {
   samples = read_samples(options.samples.path())
   detectors = read_detectors()
   var schedule = Schedule(samples, detectors.map(it => (it.name, it.background_cps)), options.slice)
-  counting.run(edit schedule, at => Link(detectors[at].address))
+  var heading = ""
+  if options.simulate {
+    rehearse(edit schedule, samples, detectors)
+    heading = "SIMULATED: these are not measurements.\n\n"
+  } else {
+    counting.run(edit schedule, at => Link(detectors[at].address))
+  }
 
   // A run that was stopped still reports what it has.
-  tasks.uncanceled(forever, () => io.write_stdout(report.text(schedule))) catch e {
+  tasks.uncanceled(forever, () => io.write_stdout(heading + report.text(schedule))) catch e {
     return io.report(3, "countq: the report was lost: {e}")
   }
 

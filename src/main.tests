@@ -161,3 +161,18 @@ test "a report that can't be written is an error" with scenarios {
     expect process.wait_for_exit(1h) == 3 and process.stderr().contains("the report was lost")
   })
 }
+
+test "a rehearsal is marked as one, and leaves the real detectors alone" with scenarios {
+  with_lab(() => {
+    expect run_command("samples.csv detectors.csv --simulate") == CommandResult {
+      exit_code: 2,
+      stderr: "countq: --simulate needs an expected_cps for hot\n",
+    }
+
+    write_file("samples.csv", "name,target_percent,cap_seconds,expected_cps\nh,2,600,90\nb,1,600,0")
+    result = run_command("samples.csv detectors.csv --simulate")
+    expect result.exit_code == 0 and result.stdout.starts_with("SIMULATED")
+    expect result.stdout.contains("Hit the time cap: b\n")
+    expect Rack.commands(0).is_empty() and Rack.commands(1).is_empty()
+  })
+}

@@ -1,0 +1,39 @@
+import ./inputs { Sample }
+import ./schedule { Schedule }
+
+fn mean_and_variance(values: [F64]) -> (F64, F64) {
+  mean = values.sum() / F64(values.size)
+  (mean, values.sum(value => (value - mean).powi(2)) / F64(values.size - 1))
+}
+
+test "draws have a Poisson distribution's mean and variance" {
+  expected = each(0.0, 0.5, 20.0, 500.0, 1e6)
+  var rng = random.new(1)
+  draws = List.filled_by(4000, _ => F64(draw_poisson(edit rng, expected) else panic("it fits")))
+  (mean, variance) = mean_and_variance(draws)
+  expect (mean - expected).abs() <= 4.0 * (expected / 4000.0).sqrt()
+  expect (variance - expected).abs() <= 0.12 * expected
+}
+
+test "a rate that no counter could hold is a fault" {
+  var rng = random.new(1)
+  expect draw_poisson(edit rng, each(1e19, F64.infinity())) is none
+}
+
+// This checks the statistics as a whole against a known truth, without using their formulas.
+test "results scatter around the true rate by their stated uncertainty" {
+  samples =
+    List.filled_by(300, n => Sample { name: "s{n}", target_percent: 5.0, cap_seconds: 9000 })
+  net_rates = Map.of(samples, sample => ("{sample.name}", 2.0))
+  var schedule = Schedule(samples, [("A", 0.5), ("B", 1.5)], 120)
+  counting.run(edit schedule, at => SimulatedDetector(0.5 + F64(at), net_rates, at))
+
+  errors = schedule.jobs.map(job => {
+    estimate = job.progress.estimate() else panic("every sample was counted")
+    expect estimate.uncertainty <= 0.05 * estimate.net_rate
+    (estimate.net_rate - 2.0) / estimate.uncertainty
+  })
+
+  (mean, variance) = mean_and_variance(errors)
+  expect mean.abs() < 0.25 and 0.75 < variance < 1.25
+}
