@@ -3,7 +3,7 @@ import system
 import tasks
 import server/mailbox
 import ./schedule { Order, Schedule }
-import ./scheduler { Inbox, StartedCount }
+import ./scheduler { EndedCount, Inbox, StartedCount }
 import ./statistics { Reading }
 
 const clear_attempts = 3
@@ -83,11 +83,12 @@ fn run_detector(take instrument: any Instrument, detector: Size, name: Str) {
 pub fn run<I: Instrument + Owned>(
   edit schedule: Schedule,
   instrument_at: concurrent fn(Size) -> I,
+  on_count_ended: fn(EndedCount),
 ) {
   names = schedule.stations.map(station => station.name)
   with Inbox = mailbox.new() {
     _ = tasks.all(
-      () => scheduler.serve(edit schedule),
+      () => tasks.uncanceled(forever, () => scheduler.serve(edit schedule, on_count_ended)),
       () => {
         tasks.each_index(names.size, at => run_detector(instrument_at(at), at, names[at]))
         Inbox.close()

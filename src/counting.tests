@@ -92,7 +92,10 @@ fn count_vials(detector_count: Size) -> Schedule {
     Vial.all.map(it => Sample { name: it.name, target_percent: 5.0, cap_seconds: it.cap_seconds })
   detectors = List.filled_by(detector_count, at => (Name("D{at}"), F64(at + 1)))
   var schedule = Schedule(samples, detectors, 60)
-  always(() => Bench.is_sound(), () => run(edit schedule, detector => FakeInstrument { detector }))
+  always(
+    () => Bench.is_sound(),
+    () => run(edit schedule, detector => FakeInstrument { detector }, _ => {}),
+  )
   schedule
 }
 

@@ -5,6 +5,7 @@ import settings
 import sockets
 import system
 import tasks
+import ./count_log
 import ./counting
 import ./inputs { BadList, CountingTime, Detector, Sample }
 import ./link { Link }
@@ -21,7 +22,8 @@ data Options {
   detectors: cli.File,       // a CSV file with name, background_cps and address
   slice: CountingTime = 60,  // the seconds in a slice, which a sample shares with its background
   simulate: Bool,            // rehearse on simulated detectors, with each sample's expected_cps
-}
+  log: cli.File?,            // add a row to this CSV file as each count ends
+} where not simulate or log is none, "--log is only for real counts, and not for --simulate"
 
 Options is cli.Cli {
   samples as "SAMPLES", detectors as "DETECTORS", slice as "--slice SECONDS"
@@ -56,21 +58,55 @@ fn rehearse(edit schedule: Schedule, samples: [Sample], detectors: [Detector]) {
       else fail Refusal { message: "--simulate needs an expected_cps for {sample.name}" }
   }
 
-  counting.run(edit schedule, at => {
-    SimulatedDetector(detectors[at].background_cps, net_rates, Random.bytes(8).load_le64(0))
-  })
+  counting.run(
+    edit schedule,
+    at => SimulatedDetector(detectors[at].background_cps, net_rates, Random.bytes(8).load_le64(0)),
+    _ => {},
+  )
+}
+
+fn begin_log(log: Path, options: Options) {
+  {
+    for list in [options.samples, options.detectors] {
+      if io.is_same_file(log, list.path()) {
+        fail Refusal { message: "--log names one of the lists" }
+      }
+    }
+
+    count_log.begin(log)
+  } catch io.Error(e) {
+    fail Refusal { message: e.unquoted() }
+  }
+}
+
+// Returns false if the log is missing a count. Counting goes on, since the report will have it.
+fn measure(edit schedule: Schedule, detectors: [Detector], log: Path?) -> Bool {
+  var is_log_whole = true
+  counting.run(
+    edit schedule,
+    at => Link(detectors[at].address),
+    ended => {
+      count_log.add(log else return, ended) catch e {
+        Log.line("countq: a count is missing from the log: {e}")
+        is_log_whole = false
+      }
+    },
+  )
+
+  is_log_whole
 }
 
 fn run(options: Options) -> u8 {
   samples = read_samples(options.samples.path())
   detectors = read_detectors()
   var schedule = Schedule(samples, detectors.map(it => (it.name, it.background_cps)), options.slice)
-  var heading = ""
+  var heading = "", is_log_whole = true
   if options.simulate {
     rehearse(edit schedule, samples, detectors)
     heading = "SIMULATED: these are not measurements.\n\n"
   } else {
-    counting.run(edit schedule, at => Link(detectors[at].address))
+    if options.log is some(log) { begin_log(log.path(), options) }
+    is_log_whole = measure(edit schedule, detectors, options.log?.path())
   }
 
   // A run that was stopped still reports what it has.
@@ -78,7 +114,7 @@ fn run(options: Options) -> u8 {
     return io.report(3, "countq: the report was lost: {e}")
   }
 
-  if report.is_all_well(schedule) { 0 } else { 1 }
+  if report.is_all_well(schedule) and is_log_whole { 0 } else { 1 }
 }
 
 fn main() -> u8 {

@@ -1,5 +1,7 @@
 // These tests run the real main on a simulated machine.
-import server/scenarios { CommandResult, run_command, start_command, wait, write_file }
+import server/scenarios {
+  CommandResult, read_file, run_command, set_disk_fault, start_command, wait, write_file,
+}
 import ./fake_detectors { FakeRack, Rack }
 
 const sample_header = "name,target_percent,cap_seconds\n"
@@ -174,5 +176,66 @@ test "a rehearsal is marked as one, and leaves the real detectors alone" with sc
     expect result.exit_code == 0 and result.stdout.starts_with("SIMULATED")
     expect result.stdout.contains("Hit the time cap: b\n")
     expect Rack.commands(0).is_empty() and Rack.commands(1).is_empty()
+  })
+}
+
+const logged_run = "samples.csv detectors.csv --log log.csv"
+
+// The log's rows, without their times.
+fn logged_rows() -> List<Text> {
+  (read_file("log.csv") else "").lines().map(line => "{line.cut(',').1 else ""}")
+}
+
+test "the log has a row for each count, and later runs add to it" with scenarios {
+  with_lab(() => {
+    write_file("samples.csv", "{sample_header}hot,1,3600\n")
+    Rack.sabotage("3 SAMPLE 30 hot", "3 DONE 30 120")
+    expect run_command(logged_run).exit_code == 0
+
+    stopped = start_command(logged_run)
+    wait(10s)
+    stopped.signal(:term)
+    expect stopped.wait_for_exit(5s) == 143
+
+    expect logged_rows() == [
+      "detector,sample,subject,preset_seconds,live_seconds,counts,outcome",
+      "A,hot,background,30,30,30,recorded",
+      "A,hot,sample,30,,,aborted",
+      "A,hot,sample,30,30,12030,recorded",
+      "A,hot,background,30,,,aborted",
+    ]
+  })
+}
+
+test "a log that can't be used is refused before anything is counted" with scenarios {
+  with_lab(() => {
+    for log in ["samples.csv", "detectors.csv", "missing/log.csv", "log.csv --simulate"] {
+      expect run_command("samples.csv detectors.csv --log {log}").exit_code == 2
+    }
+
+    expect Rack.commands(0).is_empty()
+  })
+}
+
+test "a disk that fills up spoils the log, and not the report" with scenarios {
+  with_lab(() => {
+    process = start_command(logged_run)
+    wait(10s)
+    set_disk_fault(:full)
+    expect process.wait_for_exit(1h) == 1 and process.stdout().contains("6 recorded")
+    expect process.stderr().count("a count is missing from the log") == 6
+  })
+}
+
+test "through crashes and disk faults, a row marked as recorded is whole" with scenarios {
+  with_lab(() => {
+    write_file("samples.csv", "{sample_header}hot,1,3600\n")
+    write_file("detectors.csv", "{detector_header}A,1,127.0.0.1:7001\n")
+    _ = simulate(() => run_command(logged_run))
+    expect run_command(logged_run).exit_code == 0
+
+    whole = ["A,hot,background,30,30,30,recorded", "A,hot,sample,30,30,12030,recorded"]
+    recorded = logged_rows().filter(row => row.ends_with(",recorded"))
+    expect recorded.size >= 2 and recorded.all(row => whole.has(row))
   })
 }

@@ -7,7 +7,7 @@ import server/mailbox
 import ./schedule { Order, Schedule, Step }
 import ./statistics { Reading }
 
-type Message = ask | record(Reading) | abort | confirm_cleared | retire | stop
+type Message = ask | record(Order, Reading) | abort(Order) | confirm_cleared | retire | stop
 pub type Request { detector: Size, message: Message }
 
 // Only `:ask` is answered with a step.
@@ -15,6 +15,9 @@ pub shared port Inbox = mailbox.Mailbox<Request, Step?>
 
 // Whoever is given one of these has to call `record` or `abort`.
 pub unique type StartedCount { detector: Size, pub readonly order: Order } must finish
+
+// An aborted count has no reading.
+pub data EndedCount { detector_name: Text, order: Order, reading: Reading? }
 
 pub unique type Work = count(StartedCount) | clear | finish
 
@@ -36,13 +39,13 @@ pub fn next_work(detector: Size) -> Work {
 }
 
 pub fn StartedCount.record(take self, reading: Reading) {
-  StartedCount { detector, .. } = take self
-  _ = send(detector, :record(reading))
+  StartedCount { detector, order } = take self
+  _ = send(detector, :record(order, reading))
 }
 
 pub fn StartedCount.abort(take self) {
-  StartedCount { detector, .. } = take self
-  _ = send(detector, :abort)
+  StartedCount { detector, order } = take self
+  _ = send(detector, :abort(order))
 }
 
 pub fn confirm_cleared(detector: Size) { _ = send(detector, :confirm_cleared) }
@@ -62,15 +65,23 @@ fn hand_out_work(edit schedule: Schedule, askers: [Asker]) -> List<Asker> {
   still_waiting
 }
 
-// Answers the detector tasks until the inbox is closed.
-pub fn serve(edit schedule: Schedule) {
+// Answers the detector tasks until the inbox is closed. It has to be shielded from a cancel, which
+// would end it while they still have counts to abort.
+pub fn serve(edit schedule: Schedule, on_count_ended: fn(EndedCount)) {
   var askers = List<Asker>()
-  while tasks.uncanceled(forever, () => mailbox.receive(Inbox)) is some((ticket, request)) {
+  while mailbox.receive(Inbox) is some((ticket, request)) {
     detector = request.detector
+    detector_name = schedule.stations[detector].name
     match request.message {
       :ask => askers.push(Asker { ticket, detector })
-      :record(reading) => schedule.record(detector, reading)
-      :abort => schedule.abort(detector)
+      :record(order, reading) => {
+        schedule.record(detector, reading)
+        on_count_ended(EndedCount { detector_name, order, reading })
+      }
+      :abort(order) => {
+        schedule.abort(detector)
+        on_count_ended(EndedCount { detector_name, order, reading: none })
+      }
       :confirm_cleared => schedule.confirm_cleared(detector)
       :retire => schedule.retire(detector)
       :stop => schedule.stop()

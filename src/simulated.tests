@@ -26,7 +26,7 @@ test "results scatter around the true rate by their stated uncertainty" {
     List.filled_by(300, n => Sample { name: "s{n}", target_percent: 5.0, cap_seconds: 9000 })
   net_rates = Map.of(samples, sample => ("{sample.name}", 2.0))
   var schedule = Schedule(samples, [("A", 0.5), ("B", 1.5)], 120)
-  counting.run(edit schedule, at => SimulatedDetector(0.5 + F64(at), net_rates, at))
+  counting.run(edit schedule, at => SimulatedDetector(0.5 + F64(at), net_rates, at), _ => {})
 
   errors = schedule.jobs.map(job => {
     estimate = job.progress.estimate() else panic("every sample was counted")
