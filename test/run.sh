@@ -23,3 +23,17 @@ expect_text err 'no such file or folder'
 
 expect_exit 0 "$PROGRAM" --help
 expect_text out usage
+
+# A rehearsal far larger than any changer: 2,000 samples on 40 detectors. Every tenth is a blank.
+awk 'BEGIN {
+  print "name,target_percent,cap_seconds,expected_cps"
+  for (n = 0; n < 2000; n++) print "s" n ",3,3600," (n % 10) * 2
+}' > samples.csv
+awk 'BEGIN {
+  print "name,background_cps,address"
+  for (n = 0; n < 40; n++) print "D" n ",0.5,127.0.0.1:" 4000 + n
+}' > detectors.csv
+expect_exit 0 "$PROGRAM" samples.csv detectors.csv --simulate
+[ "$(grep -c 'reached target$' out)" = 1800 ]
+[ "$(grep -c 'hit cap$' out)" = 200 ]
+expect_text out ', 0 aborted'
