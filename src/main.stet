@@ -44,7 +44,7 @@ fn read_samples(path: Path) -> List<Sample> {
 
 fn read_detectors() -> List<Detector> {
   settings.load(() => {
-    options = cli.given<Options>() catch _ { panic("main has already read the options") }
+    options = cli.given<Options>() catch e { fail Refusal { message: "{e}" } }
     path = options.detectors.path()
     bytes = settings.read_file(path) catch e { fail Refusal { message: e.unquoted() } }
     parse_list(path, bytes, text => inputs.parse_detectors(text))
