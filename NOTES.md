@@ -14,3 +14,18 @@
 4. A slice's sample and background seconds are never negative, and add up exactly to the slice.
 5. A sample's recorded counts never run past its time cap.
 6. A sample is counted until it reaches its target or its cap, and no further, unless the run is stopped or no detector can count it. The report says which.
+
+## Other rules
+- Samples are started in the list's order, and each stays on one detector until it's done.
+- A slice counts the background first. A sample's first slice on a detector is split evenly. Later ones bring its totals toward the best ratio, so one side may get a whole slice.
+- In the split, the listed background rate weighs as much as ten minutes of measurement, and dead time is allowed for.
+- The target is tested after every count. A net rate of zero or less never reaches it. A total of zero counts is taken to be as uncertain as one count.
+- A slice and a cap are whole seconds, and at least 2. A target is above 0% and at most 100%.
+- An empty list is refused, and so is a name or an address that's listed twice, whatever its case.
+- No sample is started until every detector has been cleared, or has been put out of service.
+- A count is aborted if the detector reports a fault, hangs up, sends a bad reply, reports no live time or more than the preset, or is two minutes late. The detector is then cleared, and the count is made again.
+- After three aborts in a row, the sample goes back in the queue for the detectors that haven't had it, and this detector takes the next. If none is left to try, the sample is reported as unfinished.
+- A detector that can't be cleared in three attempts, ten seconds apart and of up to two minutes each, is out of service for the rest of the run. Its sample may still be inside, so no other detector gets it, and the report names it.
+- SIGTERM and SIGHUP stop a run as Ctrl-C does. Each detector then gets one attempt at clearing, and the program ends by the signal. A second Ctrl-C ends it at once.
+- An existing log is added to. If a row can't be saved, counting goes on. A log can't be one of the lists, or be used with `--simulate`.
+- A run can't be resumed. After a crash, the log has the counts that had ended.
