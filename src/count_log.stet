@@ -3,18 +3,25 @@ import csv
 import io
 import ./scheduler { EndedCount }
 
-// The outcome comes last, so a row that a power cut has torn can't pass for a recorded count.
 const header = "ended,detector,sample,subject,preset_seconds,live_seconds,counts,outcome\n"
 
 // Every detector waits while a row is saved, so another program's lock mustn't hold it up for long.
 const lock_wait = 5s
 
-// Creates the log, or checks that an earlier one can be added to.
-pub fn begin(path: Path) { io.append_lines(path, "", header, lock_wait) }
-
-pub fn add(path: Path, ended: EndedCount) {
-  io.append_lines(path, row(Clock.now(), ended), header, lock_wait)
+// This replaces the whole file. Appending would be cheaper, but a power cut could then leave half a
+// row, or lose later rows after a failed sync. A night's log is only a few hundred kilobytes.
+fn save_with(path: Path, rows: Str) {
+  io.update(path, wait: lock_wait, saved => {
+    earlier = saved else []
+    if earlier.is_empty() { return concat([header, rows]) }
+    concat([earlier, if earlier.ends_with("\n") { "" } else { "\n" }, rows])
+  })
 }
+
+// Creates the log, or checks that an earlier one can be read.
+pub fn begin(path: Path) { save_with(path, "") }
+
+pub fn add(path: Path, ended: EndedCount) { save_with(path, row(Clock.now(), ended)) }
 
 fn row(now: Moment, ended: EndedCount) -> Text {
   count = ended.order.count

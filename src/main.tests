@@ -227,15 +227,35 @@ test "a disk that fills up spoils the log, and not the report" with scenarios {
   })
 }
 
-test "through crashes and disk faults, a row marked as recorded is whole" with scenarios {
+fn expect_whole_log_after(first_run: fn()) {
   with_lab(() => {
     write_file("samples.csv", "{sample_header}hot,1,3600\n")
     write_file("detectors.csv", "{detector_header}A,1,127.0.0.1:7001\n")
-    _ = simulate(() => run_command(logged_run))
+    first_run()
     expect run_command(logged_run).exit_code == 0
 
-    whole = ["A,hot,background,30,30,30,recorded", "A,hot,sample,30,30,12030,recorded"]
-    recorded = logged_rows().filter(row => row.ends_with(",recorded"))
-    expect recorded.size >= 2 and recorded.all(row => whole.has(row))
+    // A lost command or reply aborts its count.
+    recorded = ["A,hot,background,30,30,30,recorded", "A,hot,sample,30,30,12030,recorded"]
+    aborted = ["A,hot,background,30,,,aborted", "A,hot,sample,30,,,aborted"]
+    rows = logged_rows()
+    expect rows.count(row => recorded.has(row)) >= 2
+    expect rows[1..].all(row => recorded.has(row) or aborted.has(row))
   })
+}
+
+test "through crashes and disk faults, every row of the log is whole" with scenarios {
+  expect_whole_log_after(() => _ = simulate(() => run_command(logged_run)))
+}
+
+test "a failed sync doesn't let a power cut take the next run's rows" with scenarios {
+  expect_whole_log_after(() => {
+    _ = simulate(
+      replay: "error(Disk.sync_yielding, 1, failed(other))",
+      () => run_command(logged_run),
+    )
+  })
+}
+
+test "a log whose last line has no ending is continued on a new one" with scenarios {
+  expect_whole_log_after(() => write_file("log.csv", "ended,detector"))
 }
