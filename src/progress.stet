@@ -25,6 +25,9 @@ pub type Progress {
     @rest_of_slice.sample + @rest_of_slice.background > 0
   }
 
+  // Its name, its target and its cap stay as they were listed.
+  claim every method { identical(@sample, old @sample) }
+
 pub fn Progress.new(sample: Sample, slice_seconds: CountingTime) -> Progress {
   Progress { sample, slice_seconds }
 }

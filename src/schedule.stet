@@ -53,6 +53,49 @@ pub type Schedule {
     }
   }
 
+  // What a detector records goes to a tally of its own, so it has its own background subtracted.
+  claim every detector, station in @stations {
+    if station.sample is some(sample) {
+      sample < @jobs.size
+        and @jobs[sample].progress.tallies.last() is some(tally)
+        and tally.detector == detector
+    }
+  }
+
+  // A count is always for a sample that has time left.
+  claim every station in @stations {
+    if station.activity is :counting {
+      station.sample is some(sample)
+        and sample < @jobs.size
+        and @jobs[sample].progress.spent_seconds < @jobs[sample].progress.sample.cap_seconds
+    }
+  }
+
+  claim every method {
+    @jobs.size == (old @jobs).size and @stations.size == (old @stations).size
+  }
+
+  // A running count stays as it was ordered, until its own detector records or aborts it.
+  claim every method except [record, abort] {
+    every detector in 0..@stations.size { keeps_count(old self, self, detector) }
+  }
+
+// Whether the detector is counting, and `order` is the count that `record` would credit.
+pub spec fn Schedule.is_running(self, detector: Size, order: Order) -> Bool {
+  @stations.get(detector) is some(station)
+    and station.activity is :counting
+    and station.sample is some(sample)
+    and order.sample_name == @jobs[sample].progress.sample.name
+    and order.count == @jobs[sample].progress.next_count()
+}
+
+// Whether a count that the detector was running is still the one that it's running.
+pub spec fn keeps_count(before: Schedule, after: Schedule, detector: Size) -> Bool {
+  every order: Order {
+    if before.is_running(detector, order) { after.is_running(detector, order) }
+  }
+}
+
 pub fn Schedule.new(
   samples: [Sample],
   detectors: [(Name, F64)],
@@ -93,6 +136,7 @@ fn Schedule.needs_counting(self, sample: Size) -> Bool {
 
 fn Schedule.step_with_sample(edit self, detector: Size, sample: Size) -> Step {
   require @stations[detector].activity is :ready
+  proved require @stations[detector].sample == sample
 
   if not @needs_counting(sample) {
     @stations[detector].activity = :needs_clearing
@@ -113,6 +157,9 @@ pub fn Schedule.next_step(edit self, detector: Size) -> Step {
   // A count goes only to a detector that's known to be idle, which is then marked as counting.
   claim if result is :count(_) { (old @stations)[detector].activity is :ready }
   claim (result is :count(_)) == (@stations[detector].activity is :counting)
+
+  // What's ordered is what `record` will credit.
+  claim if result is :count(order) { @is_running(detector, order) }
 
   // It's for that detector's own sample, and fits in the time that the sample has left.
   claim if result is :count(order) {
@@ -150,6 +197,10 @@ pub fn Schedule.record(edit self, detector: Size, reading: Reading) {
     }
   }
 
+  claim every other in 0..@stations.size {
+    if other != detector { keeps_count(old self, self, other) }
+  }
+
   sample = @stations[detector].sample else panic("a detector that's counting has a sample")
   @jobs[sample].progress.record(reading)
   @stations[detector].activity = :ready
@@ -164,6 +215,9 @@ pub fn Schedule.abort(edit self, detector: Size) {
   // Nothing of the count is kept. It may still be running, so the detector has to be cleared.
   claim identical(@jobs, old @jobs)
   claim @stations[detector].activity is :needs_clearing
+  claim every other in 0..@stations.size {
+    if other != detector { keeps_count(old self, self, other) }
+  }
 
   @stations[detector].activity = :needs_clearing
   @stations[detector].aborts_in_a_row += 1
