@@ -97,6 +97,8 @@ fn measure(edit schedule: Schedule, detectors: [Detector], log: Path?) -> Bool {
 }
 
 fn run(options: Options) -> u8 {
+  claim before Schedule.new(_, _, slice_seconds) { slice_seconds == options.slice }
+
   samples = read_samples(options.samples.path())
   detectors = read_detectors()
   var schedule = Schedule(samples, detectors.map(it => (it.name, it.background_cps)), options.slice)

@@ -11,7 +11,7 @@ pub type Progress {
   pub readonly sample: Sample,
   pub readonly tallies: List<Tally> = [],  // The last is for the detector that has the sample now.
   pub readonly spent_seconds: Int = 0,
-  slice_seconds: CountingTime,
+  pub readonly slice_seconds: CountingTime,
   listed_rate: F64 = 0.0,
   rest_of_slice: Split = Split { sample: 0, background: 0 },
 }
@@ -25,8 +25,26 @@ pub type Progress {
     @rest_of_slice.sample + @rest_of_slice.background > 0
   }
 
-  // Its name, its target and its cap stay as they were listed.
-  claim every method { identical(@sample, old @sample) }
+  // What's recorded and planned on a detector is a whole number of slices, or ends at the cap.
+  claim if @tallies.last() is some(tally) {
+    planned = @rest_of_slice.sample + @rest_of_slice.background
+    planned <= @slice_seconds
+      and ((tally.sample.seconds + tally.background.seconds + planned) % @slice_seconds == 0
+        or @spent_seconds + planned == @sample.cap_seconds)
+  }
+
+  // Its name, its target, its cap and the length of its slices stay as they were asked for.
+  claim every method {
+    identical(@sample, old @sample) and @slice_seconds == old @slice_seconds
+  }
+
+// Whether what's planned is the two shares of a whole slice. Only the cap can make that shorter.
+pub spec fn Progress.is_at_start_of_slice(self) -> Bool {
+  length = min(@slice_seconds, @sample.cap_seconds - @spent_seconds)
+  @tallies.last() is some(tally)
+    and @rest_of_slice == slices.split(length, tally, @listed_rate)
+    and @rest_of_slice.sample + @rest_of_slice.background == length
+}
 
 pub fn Progress.new(sample: Sample, slice_seconds: CountingTime) -> Progress {
   Progress { sample, slice_seconds }
@@ -50,6 +68,7 @@ pub fn Progress.verdict(self) -> Verdict? {
 // Starts a new slice on another detector, whose background has to be measured afresh.
 pub fn Progress.move_to(edit self, detector: Size, listed_rate: F64) {
   claim @tallies == old @tallies + [Tally { detector }]
+  claim identical(@listed_rate, listed_rate) and @is_at_start_of_slice()
 
   tally = Tally { detector }
   slice = min(@slice_seconds, @sample.cap_seconds - @spent_seconds)
@@ -63,6 +82,12 @@ pub fn Progress.move_to(edit self, detector: Size, listed_rate: F64) {
 pub fn Progress.next_count(self) -> Count {
   require not @tallies.is_empty() and @spent_seconds < @sample.cap_seconds
   claim 0 < result.seconds <= @sample.cap_seconds - @spent_seconds
+
+  // A count is the whole of one share.
+  claim match result.subject {
+    :background => result.seconds == @rest_of_slice.background
+    :sample => result.seconds == @rest_of_slice.sample and @rest_of_slice.background == 0
+  }
 
   if @rest_of_slice.background > 0 {
     Count { subject: :background, seconds: @rest_of_slice.background }
@@ -91,6 +116,16 @@ pub fn Progress.record(edit self, reading: Reading) {
   spec last = (old @tallies).size - 1
   claim @tallies.size == last + 1 and @tallies[..last] == (old @tallies)[..last]
   claim gains((old @tallies)[last], @tallies[last], (old self).next_count(), reading)
+
+  // The sample's share follows the background's, and the next slice begins once both are counted.
+  spec shares = old @rest_of_slice
+  claim if shares.background > 0 and shares.sample > 0 {
+    @rest_of_slice == Split { sample: shares.sample, background: 0 }
+  } else {
+    @is_at_start_of_slice()
+  }
+
+  claim identical(@listed_rate, old @listed_rate)
 
   count = @next_count()
   edit tally = @tallies[@tallies.size - 1]

@@ -69,3 +69,14 @@ test "a detector with no background at all still lets a sample reach its target"
 
   expect progress.verdict() == :reached_target
 }
+
+test "a slice that's longer than the cap is cut to it" {
+  var progress = started(1.0, 5, slice_seconds: each(6, Int.max_value()))
+  expect progress.count_to_end(8) == "background 2, sample 3"
+}
+
+test "the longest cap and slice are shared without loss" {
+  var progress = started(1e-300, Int.max_value(), slice_seconds: Int.max_value() / 2)
+  while progress.verdict() is none { progress.record(Reading { live_time: 1s, counts: 1 }) }
+  expect progress.verdict() == :hit_cap and progress.spent_seconds == Int.max_value()
+}

@@ -75,6 +75,15 @@ pub type Schedule {
     @jobs.size == (old @jobs).size and @stations.size == (old @stations).size
   }
 
+  // The samples and the length of their slices stay as they were asked for.
+  claim every method {
+    every sample, job in @jobs {
+      earlier = (old @jobs)[sample].progress
+      identical(job.progress.sample, earlier.sample)
+        and job.progress.slice_seconds == earlier.slice_seconds
+    }
+  }
+
   // A running count stays as it was ordered, until its own detector records or aborts it.
   claim every method except [record, abort] {
     every detector in 0..@stations.size { keeps_count(old self, self, detector) }
@@ -101,6 +110,13 @@ pub fn Schedule.new(
   detectors: [(Name, F64)],
   slice_seconds: CountingTime,
 ) -> Schedule {
+  claim result.jobs.size == samples.size and result.stations.size == detectors.size
+  claim every sample, job in result.jobs {
+    identical(job.progress.sample, samples[sample])
+      and job.progress.slice_seconds == slice_seconds
+      and job.progress.tallies.is_empty()
+  }
+
   Schedule {
     jobs: samples.map(sample => Job { progress: Progress(sample, slice_seconds) }),
     stations: detectors.map(((name, listed_rate)) => Station { name, listed_rate }),
