@@ -2,7 +2,7 @@
 // Samples and detectors are known by their positions in their lists.
 import ./inputs { CountingTime, Name, Sample }
 import ./progress { Count, Progress, gains }
-import ./statistics { Reading }
+import ./statistics { Reading, Tally }
 
 // After this many aborted counts in a row, a detector leaves its sample to the others. It carries
 // on with the next one, since the fault may be the vial's.
@@ -88,6 +88,20 @@ pub type Schedule {
   claim every method except [record, abort] {
     every detector in 0..@stations.size { keeps_count(old self, self, detector) }
   }
+
+  // Only `record` changes what's recorded.
+  claim every method except [record] {
+    @recorded == old @recorded
+      and every sample, job in @jobs { keeps_totals((old @jobs)[sample].progress, job.progress) }
+  }
+
+// Whether nothing has changed, except that the sample may have begun a tally on another detector.
+pub spec fn keeps_totals(before: Progress, after: Progress) -> Bool {
+  identical(after, before)
+    or (after.tallies.last() is some(added)
+      and added == Tally { detector: added.detector }
+      and after.tallies == before.tallies + [added])
+}
 
 // Whether the detector is counting, and `order` is the count that `record` would credit.
 pub spec fn Schedule.is_running(self, detector: Size, order: Order) -> Bool {
@@ -207,7 +221,9 @@ pub fn Schedule.record(edit self, detector: Size, reading: Reading) {
     earlier = (old @jobs)[sample].progress
     if (old @stations)[detector].sample is some(own) and own == sample {
       last = earlier.tallies.size - 1
-      gains(earlier.tallies[last], job.progress.tallies[last], earlier.next_count(), reading)
+      job.progress.tallies.size == last + 1
+        and job.progress.tallies[..last] == earlier.tallies[..last]
+        and gains(earlier.tallies[last], job.progress.tallies[last], earlier.next_count(), reading)
     } else {
       identical(job.progress, earlier)
     }
