@@ -95,6 +95,22 @@ pub type Schedule {
       and every sample, job in @jobs { keeps_totals((old @jobs)[sample].progress, job.progress) }
   }
 
+  // Until a detector confirms that it's idle and empty, it keeps its sample. And if it may still be
+  // running a count that was aborted, or one from an earlier run, it isn't given another.
+  claim every method except [confirm_cleared] {
+    every detector, earlier in old @stations { awaits_clearing(earlier, @stations[detector]) }
+  }
+
+// Whether the station has lost neither its sample nor its need to be cleared.
+pub spec fn awaits_clearing(before: Station, after: Station) -> Bool {
+  (before.sample is none or after.sample == before.sample) and match before.activity {
+    :unchecked | :needs_clearing =>
+      after.activity == before.activity or after.activity is :out_of_service
+    :out_of_service => after.activity is :out_of_service
+    :ready | :counting => true
+  }
+}
+
 // Whether nothing has changed, except that the sample may have begun a tally on another detector.
 pub spec fn keeps_totals(before: Progress, after: Progress) -> Bool {
   identical(after, before)
@@ -191,6 +207,11 @@ pub fn Schedule.next_step(edit self, detector: Size) -> Step {
   // What's ordered is what `record` will credit.
   claim if result is :count(order) { @is_running(detector, order) }
 
+  // It isn't given a new sample while another detector may still hold one from an earlier run.
+  claim if @stations[detector].sample != (old @stations)[detector].sample {
+    every station in @stations { station.activity is not :unchecked }
+  }
+
   // It's for that detector's own sample, and fits in the time that the sample has left.
   claim if result is :count(order) {
     @stations[detector].sample is some(sample)
@@ -259,6 +280,11 @@ pub fn Schedule.abort(edit self, detector: Size) {
 // The detector has confirmed that it's idle and empty. This is the only way that a sample leaves.
 pub fn Schedule.confirm_cleared(edit self, detector: Size) {
   require @stations[detector].activity is :unchecked | :needs_clearing
+
+  // It speaks for no other detector.
+  claim every other, station in @stations {
+    if other != detector { identical(station, (old @stations)[other]) }
+  }
 
   @stations[detector].activity = :ready
   sample = @stations[detector].sample else return
