@@ -38,6 +38,11 @@ fn take_reading(edit instrument: any Instrument, order: Order) -> Reading {
 }
 
 fn run_count(edit instrument: any Instrument, name: Str, take count: StartedCount) {
+  // Only a reading that was taken for this count's order is recorded.
+  claim before StartedCount.record(ended, reading) {
+    last take_reading(_, order) returned taken and order == ended.order and taken == reading
+  }
+
   reading = take_reading(edit instrument, count.order) catch fault {
     reason = if tasks.is_canceled() { "the run was stopped" } else { fault.reason[..] }
     subject = count.order.count.subject
@@ -48,11 +53,17 @@ fn run_count(edit instrument: any Instrument, name: Str, take count: StartedCoun
   count.record(reading)
 }
 
+fn attempt_clearing(edit instrument: any Instrument) {
+  tasks.uncanceled(handling_time, () => instrument.clear())
+}
+
 // Returns whether the detector confirmed it. A run that's being stopped still makes one attempt.
 fn clear(edit instrument: any Instrument, name: Str) -> Bool {
+  claim result == last attempt_clearing returned _
+
   for attempt in 0..clear_attempts {
     if attempt > 0 and tasks.sleep(pause_between_attempts) is not :woke { break }
-    tasks.uncanceled(handling_time, () => instrument.clear()) catch fault {
+    attempt_clearing(edit instrument) catch fault {
       warn(name, "couldn't be cleared: {fault.reason}")
       continue
     }
@@ -64,6 +75,10 @@ fn clear(edit instrument: any Instrument, name: Str) -> Bool {
 }
 
 fn run_detector(take instrument: any Instrument, detector: Size, name: Str) {
+  claim before scheduler.confirm_cleared(confirmed) {
+    confirmed == detector and last clear returned true
+  }
+
   loop {
     match scheduler.next_work(detector) {
       :count(count) => run_count(edit instrument, name, count)

@@ -11,7 +11,14 @@ import ./inputs { BadList, CountingTime, Detector, Sample }
 import ./link { Link }
 import ./report
 import ./schedule { Schedule }
+import ./scheduler
 import ./simulated { SimulatedDetector }
+
+// There's no way around the functions whose claims say when these may be called.
+claim never uses Schedule.record except [scheduler.serve]
+claim never uses Schedule.confirm_cleared except [scheduler.serve]
+claim never uses scheduler.StartedCount.record except [counting.run_count]
+claim never uses scheduler.confirm_cleared except [counting.run_detector]
 
 // After a signal, a detector may have to finish being cleared, and then be cleared once more.
 const time_to_stop = counting.handling_time * 2 + 1m

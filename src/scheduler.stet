@@ -68,6 +68,19 @@ fn hand_out_work(edit schedule: Schedule, askers: [Asker]) -> List<Asker> {
 // Answers the detector tasks until the inbox is closed. It has to be shielded from a cancel, which
 // would end it while they still have counts to abort.
 pub fn serve(edit schedule: Schedule, on_count_ended: fn(EndedCount)) {
+  // The schedule is told of a reading, or that a detector is empty, only as that detector said it.
+  claim before Schedule.record(_, detector, reading) {
+    last mailbox.receive<Request, Step?> returned some((_, request))
+      and request.detector == detector
+      and request.message is :record(_, sent)
+      and sent == reading
+  }
+
+  claim before Schedule.confirm_cleared(_, detector) {
+    last mailbox.receive<Request, Step?> returned some((_, request))
+      and request == Request { detector, message: :confirm_cleared }
+  }
+
   var askers = List<Asker>()
   while mailbox.receive(Inbox) is some((ticket, request)) {
     detector = request.detector
