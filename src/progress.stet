@@ -58,6 +58,8 @@ fn Progress.meets_target(self) -> Bool {
 
 // Returns none if the sample needs more counting.
 pub fn Progress.verdict(self) -> Verdict? {
+  claim (result is some(:reached_target))
+    == (statistics.estimate(@tallies) is some(estimate) and estimate.meets(@sample.target_percent))
   claim if result is some(:hit_cap) { @spent_seconds == @sample.cap_seconds }
   claim if result is none { @spent_seconds < @sample.cap_seconds }
 

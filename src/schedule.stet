@@ -53,6 +53,16 @@ pub type Schedule {
     }
   }
 
+  // A sample that's marked as being on a detector really is that detector's, so it can't be
+  // forgotten. It's only done with a verdict, and only queued without one.
+  claim every sample, job in @jobs {
+    match job.place {
+      :queued => job.progress.verdict() is none
+      :on_detector(holder) => holder < @stations.size and @stations[holder].sample == sample
+      :done => job.progress.verdict() is not none
+    }
+  }
+
   // What a detector records goes to a tally of its own, so it has its own background subtracted.
   claim every detector, station in @stations {
     if station.sample is some(sample) {
@@ -62,12 +72,12 @@ pub type Schedule {
     }
   }
 
-  // A count is always for a sample that has time left.
+  // A count is always for a sample that has reached neither its target nor its cap.
   claim every station in @stations {
     if station.activity is :counting {
       station.sample is some(sample)
         and sample < @jobs.size
-        and @jobs[sample].progress.spent_seconds < @jobs[sample].progress.sample.cap_seconds
+        and @jobs[sample].progress.verdict() is none
     }
   }
 
@@ -93,6 +103,15 @@ pub type Schedule {
   claim every method except [record] {
     @recorded == old @recorded
       and every sample, job in @jobs { keeps_totals((old @jobs)[sample].progress, job.progress) }
+  }
+
+  // A sample's result is final once it has reached its target or its cap.
+  claim every method {
+    every sample, earlier in old @jobs {
+      if earlier.progress.verdict() is not none {
+        identical(@jobs[sample].progress, earlier.progress)
+      }
+    }
   }
 
   // Until a detector confirms that it's idle and empty, it keeps its sample. And if it may still be

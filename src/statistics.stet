@@ -39,6 +39,9 @@ pub fn Total.rate_variance(self) -> F64 { @count_variance() / @live_time.float_s
 // Each detector's own background is subtracted from its own sample counts. Their net rates are then
 // averaged by the sample's live time. Returns none if no detector has counted both.
 pub fn estimate(tallies: [Tally]) -> Estimate? {
+  claim (result is not none)
+    == tallies.any(tally => tally.sample.live_time != 0s and tally.background.live_time != 0s)
+
   usable = tallies.filter(tally => not tally.sample.is_empty() and not tally.background.is_empty())
   if usable.is_empty() { return none }
 
@@ -59,5 +62,7 @@ pub fn Estimate.relative_percent(self) -> F64? {
 }
 
 pub fn Estimate.meets(self, target_percent: F64) -> Bool {
+  claim result == (@net_rate > 0.0 and 100.0 * @uncertainty / @net_rate <= target_percent)
+
   @relative_percent() is some(percent) and percent <= target_percent
 }
