@@ -24,6 +24,8 @@ pub data Station {
   aborts_in_a_row: Int = 0,
 }
 
+pub spec fn Station.is_free(self) -> Bool { @activity is :ready and @sample is none }
+
 pub data Order { sample_name: Name, count: Count }
 pub type Step = count(Order) | clear | wait | finish
 
@@ -102,7 +104,7 @@ pub type Schedule {
   // Only `record` changes what's recorded.
   claim every method except [record] {
     @recorded == old @recorded
-      and every sample, job in @jobs { keeps_totals((old @jobs)[sample].progress, job.progress) }
+      and every sample, job in @jobs { keeps_totals((old @jobs)[sample], job) }
   }
 
   // A sample's result is final once it has reached its target or its cap.
@@ -114,11 +116,31 @@ pub type Schedule {
     }
   }
 
+  // Once a detector has nothing more to do for a sample, it never will, so it's safe to finish.
+  claim every method {
+    every sample in 0..@jobs.size {
+      every detector in 0..@stations.size {
+        if (old self).has_no_work(detector, sample) { @has_no_work(detector, sample) }
+      }
+    }
+  }
+
+  claim every method except [stop] { @is_stopping == old @is_stopping }
+
   // Until a detector confirms that it's idle and empty, it keeps its sample. And if it may still be
   // running a count that was aborted, or one from an earlier run, it isn't given another.
   claim every method except [confirm_cleared] {
     every detector, earlier in old @stations { awaits_clearing(earlier, @stations[detector]) }
   }
+
+// Whether the sample has its verdict, has had its turn on this detector, or is stuck in a detector
+// that's out of service.
+pub spec fn Schedule.has_no_work(self, detector: Int, sample: Int) -> Bool {
+  @jobs.get(sample) is some(job)
+    and (job.progress.verdict() is not none
+      or job.progress.tallies.any(tally => tally.detector == detector)
+      or (job.place is :on_detector(holder) and @stations[holder].activity is :out_of_service))
+}
 
 // Whether the station has lost neither its sample nor its need to be cleared.
 pub spec fn awaits_clearing(before: Station, after: Station) -> Bool {
@@ -130,12 +152,14 @@ pub spec fn awaits_clearing(before: Station, after: Station) -> Bool {
   }
 }
 
-// Whether nothing has changed, except that the sample may have begun a tally on another detector.
-pub spec fn keeps_totals(before: Progress, after: Progress) -> Bool {
-  identical(after, before)
-    or (after.tallies.last() is some(added)
-      and added == Tally { detector: added.detector }
-      and after.tallies == before.tallies + [added])
+// Whether its progress is unchanged, but for an empty tally if a detector took it from the queue.
+pub spec fn keeps_totals(before: Job, after: Job) -> Bool {
+  if before.place is :queued and after.place is :on_detector(detector) {
+    after.progress.tallies == before.progress.tallies + [Tally { detector }]
+      and after.progress.is_at_start_of_slice()
+  } else {
+    identical(after.progress, before.progress)
+  }
 }
 
 // Whether the detector is counting, and `order` is the count that `record` would credit.
@@ -154,6 +178,14 @@ pub spec fn keeps_count(before: Schedule, after: Schedule, detector: Size) -> Bo
   }
 }
 
+pub spec fn keeps_other_stations(before: Schedule, after: Schedule, detector: Size) -> Bool {
+  every other, station in after.stations {
+    if other != detector {
+      before.stations.get(other) is some(earlier) and identical(station, earlier)
+    }
+  }
+}
+
 pub fn Schedule.new(
   samples: [Sample],
   detectors: [(Name, F64)],
@@ -166,6 +198,12 @@ pub fn Schedule.new(
       and job.progress.tallies.is_empty()
   }
 
+  claim every station in result.stations {
+    station.activity is :unchecked and station.sample is none
+  }
+
+  claim result.started == 0 and result.recorded == 0 and not result.is_stopping
+
   Schedule {
     jobs: samples.map(sample => Job { progress: Progress(sample, slice_seconds) }),
     stations: detectors.map(((name, listed_rate)) => Station { name, listed_rate }),
@@ -173,7 +211,11 @@ pub fn Schedule.new(
 }
 
 // From now on no count is started, and each detector is cleared and finishes.
-pub fn Schedule.stop(edit self) { @is_stopping = true }
+pub fn Schedule.stop(edit self) {
+  claim identical(self, Schedule { ..old self, is_stopping: true })
+
+  @is_stopping = true
+}
 
 // A detector that gave up on a sample isn't offered it again, so failures can't go on forever.
 fn Job.is_open_to(self, detector: Size) -> Bool {
@@ -231,6 +273,11 @@ pub fn Schedule.next_step(edit self, detector: Size) -> Step {
     every station in @stations { station.activity is not :unchecked }
   }
 
+  // A new sample starts with no aborts against it.
+  spec earlier = (old @stations)[detector]
+  claim @stations[detector].aborts_in_a_row
+    == if @stations[detector].sample == earlier.sample { earlier.aborts_in_a_row } else { 0 }
+
   // It's for that detector's own sample, and fits in the time that the sample has left.
   claim if result is :count(order) {
     @stations[detector].sample is some(sample)
@@ -238,6 +285,32 @@ pub fn Schedule.next_step(edit self, detector: Size) -> Step {
       and order.count.seconds + @jobs[sample].progress.spent_seconds
         <= @jobs[sample].progress.sample.cap_seconds
   }
+
+  // A detector only stops counting its sample, waits or finishes when it has to.
+  claim match result {
+    :count(_) => not @is_stopping
+    :clear => earlier.activity is :unchecked | :needs_clearing
+      or (earlier.sample is some(sample)
+        and (@is_stopping or @jobs[sample].progress.verdict() is not none))
+    :wait => earlier.is_free() and not @is_stopping and any other in @stations {
+      other.activity is :unchecked
+        or (other.sample is not none and other.activity is not :out_of_service)
+    }
+    :finish => earlier.activity is :out_of_service
+      or (earlier.is_free()
+        and (@is_stopping or every sample in 0..@jobs.size { @has_no_work(detector, sample) }))
+  }
+
+  // Once every detector is checked, none waits while the queue has a sample that it hasn't had.
+  claim if result is :wait and every station in @stations { station.activity is not :unchecked } {
+    every sample, job in @jobs {
+      if job.place is :queued { @has_no_work(detector, sample) }
+    }
+  }
+
+  claim if result is :clear { @stations[detector].activity is :unchecked | :needs_clearing }
+  claim if result is :wait | :finish { identical(self, old self) }
+  claim keeps_other_stations(old self, self, detector)
 
   if @stations[detector].activity is :out_of_service { return :finish }
   if @stations[detector].activity is not :ready { return :clear }
@@ -254,6 +327,7 @@ pub fn Schedule.next_step(edit self, detector: Size) -> Step {
 pub fn Schedule.record(edit self, detector: Size, reading: Reading) {
   require @stations[detector].activity is :counting
   claim @recorded == old @recorded + 1 and @aborted == old @aborted
+  claim @stations[detector].activity is :ready and @stations[detector].aborts_in_a_row == 0
 
   // The whole reading goes to the detector's own sample, and nothing goes to any other.
   claim @jobs.size == (old @jobs).size
@@ -269,6 +343,7 @@ pub fn Schedule.record(edit self, detector: Size, reading: Reading) {
     }
   }
 
+  claim keeps_other_stations(old self, self, detector)
   claim every other in 0..@stations.size {
     if other != detector { keeps_count(old self, self, other) }
   }
@@ -283,10 +358,12 @@ pub fn Schedule.record(edit self, detector: Size, reading: Reading) {
 pub fn Schedule.abort(edit self, detector: Size) {
   require @stations[detector].activity is :counting
   claim @aborted == old @aborted + 1 and @recorded == old @recorded
+  claim @stations[detector].aborts_in_a_row == (old @stations)[detector].aborts_in_a_row + 1
 
   // Nothing of the count is kept. It may still be running, so the detector has to be cleared.
   claim identical(@jobs, old @jobs)
   claim @stations[detector].activity is :needs_clearing
+  claim keeps_other_stations(old self, self, detector)
   claim every other in 0..@stations.size {
     if other != detector { keeps_count(old self, self, other) }
   }
@@ -300,10 +377,22 @@ pub fn Schedule.abort(edit self, detector: Size) {
 pub fn Schedule.confirm_cleared(edit self, detector: Size) {
   require @stations[detector].activity is :unchecked | :needs_clearing
 
-  // It speaks for no other detector.
-  claim every other, station in @stations {
-    if other != detector { identical(station, (old @stations)[other]) }
+  // It keeps a sample that needs more counting, unless the run is stopping or three counts in a row
+  // were aborted.
+  spec earlier = (old @stations)[detector]
+  claim @stations[detector].activity is :ready
+  claim @stations[detector].aborts_in_a_row == earlier.aborts_in_a_row
+  claim if earlier.sample is some(sample)
+      and @jobs[sample].progress.verdict() is none
+      and not @is_stopping
+      and earlier.aborts_in_a_row < 3 {
+    @stations[detector].sample == sample
+  } else {
+    @stations[detector].sample is none
   }
+
+  // It speaks for no other detector.
+  claim keeps_other_stations(old self, self, detector)
 
   @stations[detector].activity = :ready
   sample = @stations[detector].sample else return
@@ -319,6 +408,8 @@ pub fn Schedule.retire(edit self, detector: Size) {
 
   // Its sample may still be inside, so no other detector can have it.
   claim @stations[detector].sample == (old @stations)[detector].sample
+  claim @stations[detector].activity is :out_of_service
+  claim keeps_other_stations(old self, self, detector)
 
   @stations[detector].activity = :out_of_service
 }

@@ -36,15 +36,18 @@ fn Total.rate(self) -> F64 { F64(@counts) / @live_time.float_seconds() }
 
 pub fn Total.rate_variance(self) -> F64 { @count_variance() / @live_time.float_seconds().powi(2) }
 
-// Each detector's own background is subtracted from its own sample counts. Their net rates are then
-// averaged by the sample's live time. Returns none if no detector has counted both.
+// Returns none if no detector has counted both the sample and its background.
 pub fn estimate(tallies: [Tally]) -> Estimate? {
   claim (result is not none)
     == tallies.any(tally => tally.sample.live_time != 0s and tally.background.live_time != 0s)
 
   usable = tallies.filter(tally => not tally.sample.is_empty() and not tally.background.is_empty())
-  if usable.is_empty() { return none }
+  if usable.is_empty() { none } else { average(usable) }
+}
 
+// Each detector's own background is subtracted from its own sample counts. Their net rates are then
+// averaged by the sample's live time.
+fn average(usable: [Tally]) -> Estimate {
   live_seconds = usable.sum(tally => tally.sample.live_time.float_seconds())
   var net_rate = 0.0, variance = 0.0
   for tally in usable {
