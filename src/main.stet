@@ -106,6 +106,12 @@ fn measure(edit schedule: Schedule, detectors: [Detector], log: Path?) -> Bool {
 fn run(options: Options) -> u8 {
   claim before Schedule.new(_, _, slice_seconds) { slice_seconds == options.slice }
 
+  // A script can take the exit code 0 to mean that no sample was left unfinished.
+  claim if succeeds and result == 0 {
+    last report.is_all_well(final) returned true
+      and every job in final.jobs { job.progress.verdict() is not none }
+  }
+
   samples = read_samples(options.samples.path())
   detectors = read_detectors()
   var schedule = Schedule(samples, detectors.map(it => (it.name, it.background_cps)), options.slice)

@@ -30,6 +30,13 @@ fn result_text(progress: Progress) -> Str {
 }
 
 fn row(schedule: Schedule, progress: Progress) -> List<Text> {
+  claim result.size == headings.size and result[0] == progress.sample.name
+  claim result.last() == match progress.verdict() {
+    some(:reached_target) => "reached target"
+    some(:hit_cap) => "hit cap"
+    none => "unfinished"
+  }
+
   tallies = progress.tallies
   detectors = tallies
     .filter(tally => not tally.sample.is_empty())
