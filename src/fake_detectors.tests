@@ -15,7 +15,7 @@ data Chamber {
 }
 
 // `reply` is sent in place of the right one. If it isn't a whole line, the detector then hangs up.
-// If it's none, the detector stays silent.
+// If it's none, the detector stays silent. A CLEAR that's sabotaged clears nothing.
 pub data Sabotage { command: Text, reply: Text? }
 
 pub shared port Rack = FakeRack {
@@ -30,7 +30,7 @@ pub shared port Rack = FakeRack {
 
 pub type FakeRack {
   chambers: List<Chamber> = List.filled(2, Chamber {}),
-  planned: Sabotage? = none,
+  planned: List<Sabotage> = [],
 }
 
 pub fn FakeRack.new() -> FakeRack { FakeRack {} }
@@ -39,6 +39,10 @@ pub fn FakeRack.new() -> FakeRack { FakeRack {} }
 pub fn FakeRack.begin(edit self, detector: Size, line: Str) -> Int {
   edit chamber = @chambers[detector]
   chamber.commands.push(line)
+  if line.ends_with(" CLEAR") and @planned.any(planned => planned.command == line) {
+    return chamber.clearings
+  }
+
   words = line.words().list()
   chamber.holds = if words[1] == "SAMPLE" { words[3] } else { none }
   if words[1] == "CLEAR" {
@@ -68,11 +72,11 @@ pub fn FakeRack.is_empty(self) -> Bool {
 pub fn FakeRack.commands(self, detector: Size) -> List<Text> { @chambers[detector].commands }
 
 pub fn FakeRack.sabotage(edit self, command: Str, reply: Str?) {
-  @planned = Sabotage { command, reply }
+  @planned.push(Sabotage { command, reply })
 }
 
 pub fn FakeRack.take_sabotage(edit self, line: Str) -> Sabotage? {
-  if @planned is some(planned) and planned.command == line { @planned.take() } else { none }
+  @planned.remove(try @planned.find_where(planned => planned.command == line))
 }
 
 fn answer(detector: Size, line: Str, mark: Int) -> Text {
@@ -87,9 +91,11 @@ fn answer(detector: Size, line: Str, mark: Int) -> Text {
 }
 
 fn converse(detector: Size, client: net.Conn) {
-  var lines = streams.LineReader.new(1000)
+  var lines = streams.LineReader.new(1000), is_first = true
   while client.next_line(edit lines) {
     line = lines.line().utf8_lossy()
+    expect not is_first or line.ends_with(" CLEAR")
+    is_first = false
     mark = Rack.begin(detector, line)
     if Rack.take_sabotage(line) is some(sabotage) {
       reply = sabotage.reply else continue

@@ -113,6 +113,60 @@ test "a count that goes wrong is discarded and made again" with scenarios {
   })
 }
 
+// Makes the first three counts of the only sample fail, on the first detector that has it.
+fn fail_three_counts() {
+  write_file("samples.csv", "{sample_header}hot,1,3600\n")
+  for number in [3, 5, 7] {
+    Rack.sabotage("{number} SAMPLE 30 hot", "{number} FAULT tripped\n")
+  }
+}
+
+test "a sample moves once its detector is empty, and gets the new one's background" with scenarios {
+  with_lab(() => {
+    fail_three_counts()
+    Rack.sabotage("8 CLEAR", "8 FAULT jammed\n")
+    result = count()
+    expect Rack.commands(0)[7..] == ["8 CLEAR", "9 CLEAR"]
+    expect Rack.commands(1) == ["1 CLEAR", "2 BACKGROUND 30", "3 SAMPLE 30 hot", "4 CLEAR"]
+    expect result.stdout.contains("hot       400.0    3.7") and result.exit_code == 0
+  })
+}
+
+table BadClearing | text: Str?         | reason: Str {
+  fault           | "# FAULT jammed\n" | "jammed"
+  other_word      | "# BUSY\n"         | "unexpected reply: # BUSY"
+  more_words      | "# EMPTY SOON\n"   | "unexpected reply: # EMPTY SOON"
+  stale           | "1 EMPTY\n"        | "unexpected reply: 1 EMPTY"
+  cut_short       | "# EMPTY"          | "the connection was lost"
+  hang_up         | ""                 | "it closed the connection"
+  silence         | none               | "timed out"
+}
+
+test "a sample goes to no other detector until its own says that it's empty" with scenarios {
+  reply = each(BadClearing.all)
+  with_lab(() => {
+    fail_three_counts()
+    for number in ["8", "9", "10"] {
+      text = reply.text.map(it => it.replace("#", number))
+      Rack.sabotage("{number} CLEAR", text)
+    }
+
+    result = count()
+    expect result.stderr.contains("A: couldn't be cleared: {reply.reason.replace("#", "8")}\n")
+    expect result.stdout.contains("Unfinished: hot\nOut of service: A, which may still hold hot\n")
+    expect Rack.commands(1) == ["1 CLEAR"] and result.exit_code == 1
+  })
+}
+
+test "a sample that no detector can count is returned, and reported as unfinished" with scenarios {
+  with_lab(() => {
+    for _ in 0..2 { fail_three_counts() }
+    result = count()
+    expect result.stdout.ends_with("Unfinished: hot\nCounts: 8 started, 2 recorded, 6 aborted\n")
+    expect result.exit_code == 1 and Rack.is_empty()
+  })
+}
+
 test "a detector that's switched off leaves the samples to the others" with scenarios {
   with_lab(() => {
     write_file("detectors.csv", "{detector_header}A,1,127.0.0.1:7999\nB,4,127.0.0.1:7002\n")
