@@ -62,7 +62,11 @@ fn clear(edit instrument: any Instrument, name: Str) -> Bool {
   claim result == last attempt_clearing returned _
 
   for attempt in 0..clear_attempts {
-    if attempt > 0 and tasks.sleep(pause_between_attempts) is not :woke { break }
+    if attempt > 0 {
+      if tasks.is_canceled() { break }
+      _ = tasks.sleep(pause_between_attempts)  // A stop only cuts the pause short.
+    }
+
     attempt_clearing(edit instrument) catch fault {
       warn(name, "couldn't be cleared: {fault.reason}")
       continue

@@ -188,3 +188,27 @@ test "a run that's stopped at any time ends every count, and clears the detector
   expect_books_balance(schedule)
   expect Clock.monotonic() - began < 1s * second + handling_time * 2
 }
+
+// One detector's first clearing fails after a second, and its next runs from 11s to 12s. The other
+// detector waits for that.
+fn stop_while_clearing(after: Duration) -> Schedule {
+  tasks.cancel_when(() => count_vials(2), () => sim.sleep(after))
+}
+
+test "a detector that's waiting when the run is stopped isn't given a count"
+    with Bench = FakeBench { mishaps: [:breaks_off] } {
+  schedule = stop_while_clearing(each(5s, 11.5s))
+  expect schedule.started == 0 and Bench.books().begun == 0
+}
+
+test "a stop between two attempts at clearing still gets its one attempt"
+    with Bench = FakeBench { mishaps: [:breaks_off] } {
+  schedule = stop_while_clearing(5s)
+  expect schedule.stations.map(station => station.activity) == [:ready, :ready]
+}
+
+test "an attempt at clearing that's under way at a stop is the last"
+    with Bench = FakeBench { mishaps: [:breaks_off] } {
+  schedule = stop_while_clearing(0.5s)
+  expect schedule.stations.map(station => station.activity) == [:out_of_service, :ready]
+}

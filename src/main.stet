@@ -20,7 +20,7 @@ claim never uses Schedule.confirm_cleared except [scheduler.serve]
 claim never uses scheduler.StartedCount.record except [counting.run_count]
 claim never uses scheduler.confirm_cleared except [counting.run_detector]
 
-// After a signal, a detector may have to finish being cleared, and then be cleared once more.
+// After a signal, each detector gets an attempt at clearing. The rest is for the log and report.
 const time_to_stop = counting.handling_time * 2 + 1m
 
 // Counts each sample until it reaches its target uncertainty or its time cap.

@@ -21,15 +21,20 @@ pub data EndedCount { detector_name: Text, order: Order, reading: Reading? }
 
 pub unique type Work = count(StartedCount) | clear | finish
 
-fn send(detector: Size, message: Message) -> Step? {
+fn call(detector: Size, message: Message) -> Step? {
   tasks.uncanceled(forever, () => mailbox.call(Inbox, Request { detector, message })) catch e {
     panic("the scheduler outlives the detector tasks: {e}")
   }
 }
 
+// Any message can free a waiting detector to count, so the scheduler has to hear of a stop first.
+fn send(detector: Size, message: Message) -> Step? {
+  if tasks.is_canceled() { _ = call(detector, :stop) }
+  call(detector, message)
+}
+
 // Waits until there's something for this detector to do.
 pub fn next_work(detector: Size) -> Work {
-  if tasks.is_canceled() { _ = send(detector, :stop) }
   match send(detector, :ask) {
     some(:count(order)) => :count(StartedCount { detector, order })
     some(:clear) => :clear
