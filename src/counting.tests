@@ -189,6 +189,13 @@ test "a run that's stopped at any time ends every count, and clears the detector
   expect Clock.monotonic() - began < 1s * second + handling_time * 2
 }
 
+test "in any order, a stop at the instant that counts end loses none of them"
+    with Bench = FakeBench {} {
+  second = each(1, 31, 61, 62)
+  schedule = simulate(() => tasks.cancel_when(() => count_vials(3), () => sim.sleep(1s * second)))
+  expect_books_balance(schedule)
+}
+
 // One detector's first clearing fails after a second, and its next runs from 11s to 12s. The other
 // detector waits for that.
 fn stop_while_clearing(after: Duration) -> Schedule {

@@ -80,3 +80,11 @@ test "the longest cap and slice are shared without loss" {
   while progress.verdict() is none { progress.record(Reading { live_time: 1s, counts: 1 }) }
   expect progress.verdict() == :hit_cap and progress.spent_seconds == Int.max_value()
 }
+
+test "a sample that's moved with one second left hits its cap, without a made-up rate" {
+  var progress = started(100.0, 2)
+  expect progress.count_once(8) == "background 1"
+  progress.move_to(1, 1.0)
+  expect progress.count_to_end(8) == "sample 1"
+  expect progress.verdict() == :hit_cap and progress.estimate() is none
+}
