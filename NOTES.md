@@ -6,6 +6,7 @@
 - **Are the detectors equally efficient?** The spec gives no efficiencies, so a sample that a failure moves to another detector keeps its counts, and its net rates are averaged. If the detectors differ, that average is wrong.
 - **What are the listed background rates for?** They only steer the split. What's subtracted from a sample is always the background that was measured for it, on the same detector.
 - **At what confidence is the target?** One standard deviation, from counting statistics alone.
+- **Should the report say why a sample is unfinished?** It names a sample that may be stuck in a detector. Otherwise it says "unfinished" both when the run was stopped and when no detector could count the sample.
 
 ## Rules that must always hold
 1. Every count that was started is recorded with its live time and total counts, or aborted and discarded. Nothing is half-recorded.
@@ -20,6 +21,7 @@
 - A slice counts the background first. A sample's first slice on a detector is split evenly. Later ones bring its totals toward the best ratio, so one side may get a whole slice.
 - In the split, the listed background rate weighs as much as ten minutes of measurement, and dead time is allowed for.
 - The target is tested after every count. A net rate of zero or less never reaches it. A total of zero counts is taken to be as uncertain as one count.
+- A sample that's moved with one second of its cap left is counted for that second with no background, so that count isn't in its net rate. It may then hit its cap with no rate at all.
 - A slice and a cap are whole seconds, and at least 2. A target is above 0% and at most 100%.
 - An empty list is refused, and so is a name or an address that's listed twice, whatever its case.
 - No sample is started until every detector has been cleared, or has been put out of service.
