@@ -64,6 +64,16 @@ fn count() -> CommandResult {
   always(() => Rack.is_sound(), () => run_command("samples.csv detectors.csv"))
 }
 
+test "a detector that's listed by its name and by its number is refused" with scenarios {
+  with_lab(() => {
+    write_file("detectors.csv", "{detector_header}A,1,127.0.0.1:7001\nB,4,localhost:7001\n")
+    expect count() == CommandResult {
+      exit_code: 2,
+      stderr: "countq: detectors.csv: the detectors A and B are both at 127.0.0.1:7001\n",
+    }
+  })
+}
+
 test "samples are counted on the detectors, and reported" with scenarios {
   with_lab(() => {
     expect count() == CommandResult {
