@@ -74,6 +74,27 @@ test "a detector that's listed by its name and by its number is refused" with sc
   })
 }
 
+// Each of these leads to the rack.
+const rack_hosts: [Str] = [
+  "127.0.0.1", "localhost", "LocalHost.", "rack.localhost", "[::ffff:127.0.0.1]", "[::ffff:7f00:1]",
+]
+
+test "however they're spelled, two addresses are refused just when they're one detector's"
+    with scenarios {
+  first = each(rack_hosts)
+  second = each(rack_hosts)
+  port = each(7001, 7002)
+  with_lab(() => {
+    write_file("detectors.csv", "{detector_header}A,1,{first}:7001\nB,4,{second}:{port}\n")
+    exit_code = count().exit_code
+    if port == 7001 {
+      expect exit_code == 2 and Rack.commands(0).is_empty()
+    } else {
+      expect exit_code == 0
+    }
+  })
+}
+
 test "samples are counted on the detectors, and reported" with scenarios {
   with_lab(() => {
     expect count() == CommandResult {
