@@ -23,7 +23,7 @@
 - The target is tested after every count. A net rate of zero or less never reaches it. A total of zero counts is taken to be as uncertain as one count.
 - A sample that's moved with one second of its cap left is counted for that second with no background, so that count isn't in its net rate. It may then hit its cap with no rate at all.
 - A slice and a cap are whole seconds, and at least 2. A target is above 0% and at most 100%.
-- An empty list is refused, and so is a name or an address that's listed twice, whatever its case.
+- An empty list is refused, and so is a name or an address that's listed twice, whatever its case. A real run also looks up each address once, at the start, and is refused if two lead to the same IP address and port. A name that can't be looked up then isn't compared.
 - No sample is started until every detector has been cleared, or has been put out of service.
 - A count is aborted if the detector reports a fault, hangs up, sends a bad reply, reports no live time or more than the preset, or is two minutes late. The detector is then cleared, and the count is made again.
 - After three aborts in a row, the sample goes back in the queue for the detectors that haven't had it, and this detector takes the next. If none is left to try, the sample is reported as unfinished.

@@ -1,6 +1,7 @@
 // Talks to a detector over TCP, by the line protocol in README.md.
+import addr
 import error
-import net
+import net { Dns }
 import settings
 import streams
 import ./counting { Fault, Instrument }
@@ -16,6 +17,21 @@ type Session { connection: net.Conn, replies: streams.LineReader }
 pub type Link { address: settings.Peer, session: Session? = none, commands_sent: Int = 0 }
 
 pub fn Link.new(address: settings.Peer) -> Link { Link { address } }
+
+// A connection to 0.0.0.0 or [::], which is where an adapter may say it listens, goes to loopback.
+fn reached_by(address: addr.Addr) -> addr.Addr {
+  match address {
+    :v4(0) => :v4(0x7f00_0001)
+    :v6(0, 0) => :v6(0, 1)
+    else => address
+  }
+}
+
+// Where a connection to this address may arrive. It's empty if the name can't be looked up.
+pub fn endpoints(address: settings.Peer) -> List<addr.Endpoint> {
+  :ok(found) = Dns.lookup(address.host) else return []
+  found.map(it => addr.Endpoint { address: reached_by(it), port: u16(address.port.number()) })
+}
 
 fn open_session(address: settings.Peer) -> Session {
   connection = net.connect(address.host, address.port) catch e { fail Fault { reason: "{e}" } }

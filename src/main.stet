@@ -1,4 +1,5 @@
 // The command line of countq: reads the two lists, runs the detectors and prints the report.
+import addr
 import cli
 import io
 import settings
@@ -72,6 +73,21 @@ fn rehearse(edit schedule: Schedule, samples: [Sample], detectors: [Detector]) {
   )
 }
 
+// Two rows for one instrument would give it two counts at once, and a host has many spellings. A
+// name that can't be looked up isn't refused, since the other detectors can count without that one.
+fn refuse_shared_addresses(path: Path, detectors: [Detector]) {
+  var owners = Map<addr.Endpoint, Size>()
+  for at, endpoints in tasks.map(detectors, detector => link.endpoints(detector.address)) {
+    for endpoint in endpoints {
+      owner = owners.get_or_insert(endpoint, at)
+      if owner != at {
+        names = "{detectors[owner].name} and {detectors[at].name}"
+        fail Refusal { message: "{path}: the detectors {names} are both at {endpoint}" }
+      }
+    }
+  }
+}
+
 fn begin_log(log: Path, options: Options) {
   {
     for list in [options.samples, options.detectors] {
@@ -120,6 +136,7 @@ fn run(options: Options) -> u8 {
     rehearse(edit schedule, samples, detectors)
     heading = "SIMULATED: these are not measurements.\n\n"
   } else {
+    refuse_shared_addresses(options.detectors.path(), detectors)
     if options.log is some(log) { begin_log(log.path(), options) }
     is_log_whole = measure(edit schedule, detectors, options.log?.path())
   }

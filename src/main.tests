@@ -77,6 +77,7 @@ test "a detector that's listed by its name and by its number is refused" with sc
 // Each of these leads to the rack.
 const rack_hosts: [Str] = [
   "127.0.0.1", "localhost", "LocalHost.", "rack.localhost", "[::ffff:127.0.0.1]", "[::ffff:7f00:1]",
+  "0.0.0.0",
 ]
 
 test "however they're spelled, two addresses are refused just when they're one detector's"
@@ -198,9 +199,10 @@ test "a sample that no detector can count is returned, and reported as unfinishe
   })
 }
 
-test "a detector that's switched off leaves the samples to the others" with scenarios {
+test "a detector that's switched off or unknown leaves the samples to the others" with scenarios {
+  address = each("127.0.0.1:7999", "unknown.invalid:7999")
   with_lab(() => {
-    write_file("detectors.csv", "{detector_header}A,1,127.0.0.1:7999\nB,4,127.0.0.1:7002\n")
+    write_file("detectors.csv", "{detector_header}A,1,{address}\nB,4,127.0.0.1:7002\n")
     result = count()
     expect result.stdout.ends_with(
       "Hit the time cap: blank\nOut of service: A\nCounts: 6 started, 6 recorded, 0 aborted\n"
