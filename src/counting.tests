@@ -55,7 +55,12 @@ fn FakeBench.is_sound(self) -> Bool {
   @chambers.all(chamber => chamber.running <= 1) and Set.of(held).size == held.size
 }
 
-data FakeInstrument { detector: Size }
+// A time in which every detector fails any count, and perhaps any clearing, as soon as it's asked.
+data Outage { from: MonotonicTime, length: Duration, spoils_clearing: Bool = false }
+
+fn Outage.is_now(self) -> Bool { @from <= Clock.monotonic() < @from + @length }
+
+data FakeInstrument { detector: Size, outage: Outage? }
 
 fn next_mishap(place: Str) -> Mishap { Bench.next_mishap(sim.should_fail(place)) }
 
@@ -65,6 +70,10 @@ fn pass_time(time: Duration) {
 
 FakeInstrument is Instrument {
   fn clear(edit self) {
+    if @outage is some(outage) and outage.spoils_clearing and outage.is_now() {
+      fail Fault { reason: "no power" }
+    }
+
     mishap = next_mishap("clear")
     pass_time(if mishap is :hangs { forever } else { 1s })
     if mishap is :breaks_off { fail Fault { reason: "jammed" } }
@@ -73,6 +82,8 @@ FakeInstrument is Instrument {
 
   fn count(edit self, order: Order) -> Reading {
     Bench.begin(@detector, order)
+    if @outage is some(outage) and outage.is_now() { fail Fault { reason: "no high voltage" } }
+
     mishap = next_mishap("count")
     preset = 1s * order.count.seconds
     pass_time(if mishap is :hangs { forever } else { preset })
@@ -87,14 +98,14 @@ FakeInstrument is Instrument {
   }
 }
 
-fn count_vials(detector_count: Size) -> Schedule {
+fn count_vials(detector_count: Size, outage: Outage? = none) -> Schedule {
   samples =
     Vial.all.map(it => Sample { name: it.name, target_percent: 5.0, cap_seconds: it.cap_seconds })
   detectors = List.filled_by(detector_count, at => (Name("D{at}"), F64(at + 1)))
   var schedule = Schedule(samples, detectors, 60)
   always(
     () => Bench.is_sound(),
-    () => run(edit schedule, detector => FakeInstrument { detector }, _ => {}),
+    () => run(edit schedule, detector => FakeInstrument { detector, outage }, _ => {}),
   )
   schedule
 }
@@ -175,6 +186,11 @@ test "however the detectors fail, nothing is half-recorded or forgotten" (
       expect (estimate.net_rate - F64(vial.net_rate)).abs() < 1e-9
     }
   }
+}
+
+test "a fault that lasts five seconds doesn't end the night" with Bench = FakeBench {} {
+  schedule = count_vials(1, Outage { from: Clock.monotonic(), length: 5s })
+  expect schedule.jobs.all(job => job.progress.verdict() is not none)
 }
 
 type StopSecond = Int where 0 <= it <= 200
