@@ -193,6 +193,22 @@ test "a fault that lasts five seconds doesn't end the night" with Bench = FakeBe
   expect schedule.jobs.all(job => job.progress.verdict() is not none)
 }
 
+type OutageSecond = Int where 0 <= it <= 300
+type OutageMs = Int where 0 <= it < 20_000
+
+test "an outage of under twenty seconds costs no sample its turn, and no detector its place" (
+  second: OutageSecond,
+  length_ms: OutageMs,
+  spoils_clearing: Bool,
+  detector_count: DetectorCount,
+) with Bench = FakeBench {} {
+  from = Clock.monotonic() + 1s * second
+  schedule = count_vials(detector_count, Outage { from, length: 1ms * length_ms, spoils_clearing })
+  expect_books_balance(schedule)
+  expect schedule.jobs.all(job => job.place is :done and job.progress.tallies.size == 1)
+  expect schedule.stations.all(station => station.activity is :ready)
+}
+
 type StopSecond = Int where 0 <= it <= 200
 
 test "a run that's stopped at any time ends every count, and clears the detectors" (
