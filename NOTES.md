@@ -25,7 +25,7 @@
 - A slice and a cap are whole seconds, and at least 2. A target is above 0% and at most 100%.
 - An empty list is refused, and so is a name or an address that's listed twice, whatever its case. A real run also looks up each address once, at the start, and is refused if two lead to the same IP address and port. A name that can't be looked up then isn't compared.
 - No sample is started until every detector has been cleared, or has been put out of service.
-- A count is aborted if the detector reports a fault, hangs up, sends a bad reply, reports no live time or more than the preset, or is two minutes late. The detector is then cleared, and the count is made again.
+- A count is aborted if the detector reports a fault, hangs up, sends a bad reply, reports no live time or more than the preset, or is two minutes late. After a pause of ten seconds the detector is cleared, and the count is made again. So a fault that passes within twenty seconds costs no sample its turn.
 - After three aborts in a row, the sample goes back in the queue for the detectors that haven't had it, and this detector takes the next. If none is left to try, the sample is reported as unfinished.
 - A detector that can't be cleared in three attempts, ten seconds apart and of up to two minutes each, is out of service for the rest of the run. Its sample may still be inside, so no other detector gets it, and the report names it.
 - SIGTERM and SIGHUP stop a run as Ctrl-C does. No count is started after that. Each detector then gets one attempt at clearing, which may be one that's under way, and the program ends by the signal. A second Ctrl-C ends it at once.

@@ -7,7 +7,9 @@ import ./scheduler { EndedCount, Inbox, StartedCount }
 import ./statistics { Reading }
 
 const clear_attempts = 3
-const pause_between_attempts = 10s
+
+// This gives a passing fault time to pass before the next attempt. A stop cuts it short.
+const pause_after_failure = 10s
 
 // How long a changer may take to move a vial, beyond any counting time.
 pub const handling_time = 2m
@@ -47,7 +49,9 @@ fn run_count(edit instrument: any Instrument, name: Str, take count: StartedCoun
     reason = if tasks.is_canceled() { "the run was stopped" } else { fault.reason[..] }
     subject = count.order.count.subject
     warn(name, "aborted a {subject} count for {count.order.sample_name}: {reason}")
-    return count.abort()
+    count.abort()
+    _ = tasks.sleep(pause_after_failure)
+    return
   }
 
   count.record(reading)
@@ -64,7 +68,7 @@ fn clear(edit instrument: any Instrument, name: Str) -> Bool {
   for attempt in 0..clear_attempts {
     if attempt > 0 {
       if tasks.is_canceled() { break }
-      _ = tasks.sleep(pause_between_attempts)  // A stop only cuts the pause short.
+      _ = tasks.sleep(pause_after_failure)
     }
 
     attempt_clearing(edit instrument) catch fault {
