@@ -98,14 +98,22 @@ FakeInstrument is Instrument {
   }
 }
 
-fn count_vials(detector_count: Size, outage: Outage? = none) -> Schedule {
+fn count_vials(
+  detector_count: Size,
+  outage: Outage? = none,
+  time_to_log: Duration = 0s,
+) -> Schedule {
   samples =
     Vial.all.map(it => Sample { name: it.name, target_percent: 5.0, cap_seconds: it.cap_seconds })
   detectors = List.filled_by(detector_count, at => (Name("D{at}"), F64(at + 1)))
   var schedule = Schedule(samples, detectors, 60)
   always(
     () => Bench.is_sound(),
-    () => run(edit schedule, detector => FakeInstrument { detector, outage }, _ => {}),
+    () => run(
+      edit schedule,
+      detector => FakeInstrument { detector, outage },
+      _ => if time_to_log > 0s { expect tasks.sleep(time_to_log) is :woke },
+    ),
   )
   schedule
 }
@@ -226,6 +234,13 @@ test "in any order, a stop at the instant that counts end loses none of them"
   second = each(1, 31, 61, 62)
   schedule = simulate(() => tasks.cancel_when(() => count_vials(3), () => sim.sleep(1s * second)))
   expect_books_balance(schedule)
+}
+
+// Both first counts end at 31s. One detector asks for more at 36s, as the other's is being logged.
+test "a detector that asked before a stop, and is answered after it, isn't given a count"
+    with Bench = FakeBench {} {
+  schedule = tasks.cancel_when(() => count_vials(2, time_to_log: 5s), () => sim.sleep(38s))
+  expect schedule.started == 2 and schedule.recorded == 2
 }
 
 // One detector's first clearing fails after a second, and its next runs from 11s to 12s. The other
