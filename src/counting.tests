@@ -23,15 +23,17 @@ data FakeBench {
   chambers: List<Chamber> = List.filled(3, Chamber {}),
   mishap_count: Int = 0,
   begun: Int = 0,
+  last_begun_at: MonotonicTime? = none,
   delivered: List<Delivered> = [],
 }
 
-fn FakeBench.begin(edit self, detector: Size, order: Order) {
+fn FakeBench.begin(edit self, detector: Size, order: Order, now: MonotonicTime) {
   edit chamber = @chambers[detector]
   expect chamber.holds is none or chamber.holds == order.sample_name
   chamber.running += 1
   chamber.holds = order.sample_name
   @begun += 1
+  @last_begun_at = now
 }
 
 fn FakeBench.end(edit self, delivered: Delivered) {
@@ -81,7 +83,7 @@ FakeInstrument is Instrument {
   }
 
   fn count(edit self, order: Order) -> Reading {
-    Bench.begin(@detector, order)
+    Bench.begin(@detector, order, Clock.monotonic())
     if @outage is some(outage) and outage.is_now() { fail Fault { reason: "no high voltage" } }
 
     mishap = next_mishap("count")
@@ -227,6 +229,23 @@ test "a run that's stopped at any time ends every count, and clears the detector
   schedule = tasks.cancel_when(() => count_vials(2), () => sim.sleep(1s * second))
   expect_books_balance(schedule)
   expect Clock.monotonic() - began < 1s * second + handling_time * 2
+}
+
+type LogSeconds = Int where 0 <= it <= 20
+
+test "however slow the log is, no count is started after a stop" (
+  second: StopSecond,
+  log_seconds: LogSeconds,
+  mishaps: List<Mishap>,
+  detector_count: DetectorCount,
+) with Bench = FakeBench { mishaps } {
+  stopped_at = Clock.monotonic() + 1s * second
+  schedule = tasks.cancel_when(
+    () => count_vials(detector_count, time_to_log: 1s * log_seconds),
+    () => sim.sleep(1s * second),
+  )
+  expect_books_balance(schedule)
+  if Bench.books().last_begun_at is some(begun_at) { expect begun_at <= stopped_at }
 }
 
 test "in any order, a stop at the instant that counts end loses none of them"
