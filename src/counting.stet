@@ -111,7 +111,7 @@ pub fn run<I: Instrument + Owned>(
   names = schedule.stations.map(station => station.name)
   with Inbox = mailbox.new() {
     _ = tasks.all(
-      () => tasks.uncanceled(forever, () => scheduler.serve(edit schedule, on_count_ended)),
+      () => scheduler.serve(edit schedule, on_count_ended),
       () => {
         tasks.each_index(names.size, at => run_detector(instrument_at(at), at, names[at]))
         Inbox.close()

@@ -285,3 +285,11 @@ test "an attempt at clearing that's under way at a stop is the last"
   schedule = stop_while_clearing(0.5s)
   expect schedule.stations.map(station => station.activity) == [:out_of_service, :ready]
 }
+
+// The first count fails at 31s, and the detector is cleared from 41s to 42s.
+test "a clearing that's under way at a stop, and succeeds, isn't made again"
+    with Bench = FakeBench { mishaps: [:breaks_off, :nothing] } {
+  began = Clock.monotonic()
+  schedule = tasks.cancel_when(() => count_vials(1), () => sim.sleep(41.5s))
+  expect schedule.aborted == 1 and Clock.monotonic() - began == 42s
+}

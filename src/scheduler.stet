@@ -7,7 +7,7 @@ import server/mailbox
 import ./schedule { Order, Schedule, Step }
 import ./statistics { Reading }
 
-type Message = ask | record(Order, Reading) | abort(Order) | confirm_cleared | retire | stop
+type Message = ask | record(Order, Reading) | abort(Order) | confirm_cleared | retire
 pub type Request { detector: Size, message: Message }
 
 // Only `:ask` is answered with a step.
@@ -21,16 +21,10 @@ pub data EndedCount { detector_name: Text, order: Order, reading: Reading? }
 
 pub unique type Work = count(StartedCount) | clear | finish
 
-fn call(detector: Size, message: Message) -> Step? {
+fn send(detector: Size, message: Message) -> Step? {
   tasks.uncanceled(forever, () => mailbox.call(Inbox, Request { detector, message })) catch e {
     panic("the scheduler outlives the detector tasks: {e}")
   }
-}
-
-// Any message can free a waiting detector to count, so the scheduler has to hear of a stop first.
-fn send(detector: Size, message: Message) -> Step? {
-  if tasks.is_canceled() { _ = call(detector, :stop) }
-  call(detector, message)
 }
 
 // Waits until there's something for this detector to do.
@@ -70,8 +64,8 @@ fn hand_out_work(edit schedule: Schedule, askers: [Asker]) -> List<Asker> {
   still_waiting
 }
 
-// Answers the detector tasks until the inbox is closed. It has to be shielded from a cancel, which
-// would end it while they still have counts to abort.
+// Answers the detector tasks until the inbox is closed. A cancel stops the schedule, but interrupts
+// no wait here, since those tasks still have counts to abort.
 pub fn serve(edit schedule: Schedule, on_count_ended: fn(EndedCount)) {
   // The schedule is told of a reading, or that a detector is empty, only as that detector said it.
   claim before Schedule.record(_, detector, reading) {
@@ -87,25 +81,29 @@ pub fn serve(edit schedule: Schedule, on_count_ended: fn(EndedCount)) {
   }
 
   var askers = List<Asker>()
-  while mailbox.receive(Inbox) is some((ticket, request)) {
+  while tasks.uncanceled(forever, () => mailbox.receive(Inbox)) is some((ticket, request)) {
+    // Nothing waits from here until the work is handed out, so no count is started after a stop.
+    if tasks.is_canceled() { schedule.stop() }
+
     detector = request.detector
     detector_name = schedule.stations[detector].name
+    var ended: EndedCount? = none
     match request.message {
       :ask => askers.push(Asker { ticket, detector })
       :record(order, reading) => {
         schedule.record(detector, reading)
-        on_count_ended(EndedCount { detector_name, order, reading })
+        ended = EndedCount { detector_name, order, reading }
       }
       :abort(order) => {
         schedule.abort(detector)
-        on_count_ended(EndedCount { detector_name, order, reading: none })
+        ended = EndedCount { detector_name, order, reading: none }
       }
       :confirm_cleared => schedule.confirm_cleared(detector)
       :retire => schedule.retire(detector)
-      :stop => schedule.stop()
     }
 
-    if request.message is not :ask { Inbox.reply(ticket, none) }
     askers = hand_out_work(edit schedule, askers)
+    if ended is some(count) { tasks.uncanceled(forever, () => on_count_ended(count)) }
+    if request.message is not :ask { Inbox.reply(ticket, none) }
   }
 }
