@@ -49,7 +49,7 @@ class Detector:
         return f"{number} DONE {int(seconds) * 0.9:.1f} {int(seconds) * rate * 9 // 10}\n"
 
 
-def start(detectors, sample_count, log):
+def start(detectors, sample_count, log, stdout=subprocess.PIPE, stderr=subprocess.PIPE):
     with open("samples.csv", "w") as file:
         file.write("name,target_percent,cap_seconds\n")
         file.writelines(f"vial {n},1,3600\n" for n in range(sample_count))
@@ -57,7 +57,7 @@ def start(detectors, sample_count, log):
         file.write("name,background_cps,address\n")
         file.writelines(f"D{n},10,127.0.0.1:{each.port}\n" for n, each in enumerate(detectors))
     command = [os.environ["PROGRAM"], "samples.csv", "detectors.csv", "--log", log]
-    return subprocess.Popen(command, stdout=subprocess.PIPE, stderr=subprocess.PIPE, text=True)
+    return subprocess.Popen(command, stdout=stdout, stderr=stderr, text=True)
 
 
 def finish(process):
@@ -96,5 +96,15 @@ def test_a_signal_in_the_middle_of_a_count():
     assert detector.commands == ["CLEAR", "BACKGROUND", "SAMPLE", "CLEAR"], detector.commands
 
 
+def test_a_log_that_is_also_the_output():
+    for stream in ["stdout", "stderr"]:
+        detector = Detector()
+        with open("c.csv", "w") as file:
+            process = start([detector], 1, "c.csv", **{stream: file})
+            finish(process)
+        assert process.returncode == 2 and not detector.commands, (stream, process.returncode)
+
+
 test_a_detector_that_dies_in_every_reply()
 test_a_signal_in_the_middle_of_a_count()
+test_a_log_that_is_also_the_output()
