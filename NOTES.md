@@ -29,5 +29,5 @@
 - After three aborts in a row, the sample goes back in the queue for the detectors that haven't had it, and this detector takes the next. If none is left to try, the sample is reported as unfinished.
 - A detector that can't be cleared in three attempts, ten seconds apart and of up to two minutes each, is out of service for the rest of the run. Its sample may still be inside, so no other detector gets it, and the report names it.
 - SIGTERM and SIGHUP stop a run as Ctrl-C does. No count is started after that. Each detector then gets one attempt at clearing, which may be one that's under way, and the program ends by the signal. A second Ctrl-C ends it at once.
-- An existing log is added to, by replacing the whole file for each row, so that it never holds half of one. If a row can't be saved, counting goes on. A log can't be one of the lists, or be used with `--simulate`.
+- An existing log is added to, by replacing the whole file for each row, so that it never holds half of one. If a row can't be saved, counting goes on. A log can't be one of the lists or the file that the report or the warnings go to, or be used with `--simulate`.
 - A run can't be resumed. After a crash, the log has the counts that had ended.

@@ -96,6 +96,11 @@ fn begin_log(log: Path, options: Options) {
       }
     }
 
+    // Saving a row replaces the file, so whatever was printed to the old one would be lost.
+    if io.is_same_file(log, "/dev/stdout") or io.is_same_file(log, "/dev/stderr") {
+      fail Refusal { message: "--log names the file that the report or the warnings go to" }
+    }
+
     count_log.begin(log)
   } catch io.Error(e) {
     fail Refusal { message: e.unquoted() }
