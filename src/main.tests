@@ -243,6 +243,20 @@ test "a signal aborts the running counts, empties the detectors and reports the 
   })
 }
 
+test "the report tells a run that was stopped from a sample that couldn't be counted"
+    with scenarios {
+  with_lab(() => {
+    for _ in 0..2 { fail_three_counts() }
+    expect count().stdout.contains("\nUnfinished after detector failures: hot\n")
+
+    stopped = start_command("samples.csv detectors.csv")
+    wait(10s)
+    stopped.signal(:term)
+    expect stopped.wait_for_exit(5s) == 143
+    expect stopped.stdout().contains("\nUnfinished when the run was stopped: hot\n")
+  })
+}
+
 test "a report that can't be written is an error" with scenarios {
   with_lab(() => {
     process = start_command("samples.csv detectors.csv")
