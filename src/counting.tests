@@ -2,6 +2,7 @@
 // told, even if that breaks a rule, and keeps its own books.
 import sim
 import ./inputs { Name, Sample }
+import ./report
 import ./statistics { Subject }
 
 table Vial | net_rate: Int | cap_seconds: Int {
@@ -229,6 +230,24 @@ test "a run that's stopped at any time ends every count, and clears the detector
   schedule = tasks.cancel_when(() => count_vials(2), () => sim.sleep(1s * second))
   expect_books_balance(schedule)
   expect Clock.monotonic() - began < 1s * second + handling_time * 2
+}
+
+test "the report names each unfinished sample, and blames a stop only if there was one" (
+  second: StopSecond,
+  mishaps: List<Mishap>,
+  detector_count: DetectorCount,
+) with Bench = FakeBench { mishaps } {
+  // All else happens on a whole second, so the run can't end at the instant of the stop.
+  stop_after = each(1s * second + 0.5s, 24h)
+  began = Clock.monotonic()
+  schedule = tasks.cancel_when(() => count_vials(detector_count), () => sim.sleep(stop_after))
+  was_stopped = Clock.monotonic() - began >= stop_after
+
+  unfinished = Vial.all.filter(vial => schedule.jobs[Int(vial)].progress.verdict() is none)
+  cause = if was_stopped { "when the run was stopped" } else { "after detector failures" }
+  line = "Unfinished {cause}: {unfinished.map(vial => "{vial.name}").join(", ")}"
+  shown = report.text(schedule).lines().filter(it => it.starts_with("Unfinished")).join("\n")
+  expect shown == if unfinished.is_empty() { "" } else { line }
 }
 
 type LogSeconds = Int where 0 <= it <= 20
