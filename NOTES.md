@@ -6,7 +6,6 @@
 - **Are the detectors equally efficient?** The spec gives no efficiencies, so a sample that a failure moves to another detector keeps its counts, and its net rates are averaged. If the detectors differ, that average is wrong.
 - **What are the listed background rates for?** They only steer the split. What's subtracted from a sample is always the background that was measured for it, on the same detector.
 - **At what confidence is the target?** One standard deviation, from counting statistics alone.
-- **Should the report say why a sample is unfinished?** It names a sample that may be stuck in a detector. Otherwise it says "unfinished" both when the run was stopped and when no detector could count the sample.
 
 ## Rules that must always hold
 1. Every count that was started is recorded with its live time and total counts, or aborted and discarded. Nothing is half-recorded.
@@ -28,6 +27,7 @@
 - A count is aborted if the detector reports a fault, hangs up, sends a bad reply, reports no live time or more than the preset, or is two minutes late. After a pause of ten seconds the detector is cleared, and the count is made again. So a fault that passes within twenty seconds costs no sample its turn.
 - After three aborts in a row, the sample goes back in the queue for the detectors that haven't had it, and this detector takes the next. If none is left to try, the sample is reported as unfinished.
 - A detector that can't be cleared in three attempts, ten seconds apart and of up to two minutes each, is out of service for the rest of the run. Its sample may still be inside, so no other detector gets it, and the report names it.
+- The report lists the unfinished samples as "when the run was stopped" if it was, and otherwise as "after detector failures".
 - SIGTERM and SIGHUP stop a run as Ctrl-C does. No count is started after that. Each detector then gets one attempt at clearing, which may be one that's under way, and the program ends by the signal. A second Ctrl-C ends it at once.
 - An existing log is added to, by replacing the whole file for each row, so that it never holds half of one. If a row can't be saved, counting goes on. A log can't be one of the lists or the file that the report or the warnings go to, or be used with `--simulate`.
 - A run can't be resumed. After a crash, the log has the counts that had ended.

@@ -185,7 +185,9 @@ test "a sample goes to no other detector until its own says that it's empty" wit
 
     result = count()
     expect result.stderr.contains("A: couldn't be cleared: {reply.reason.replace("#", "8")}\n")
-    expect result.stdout.contains("Unfinished: hot\nOut of service: A, which may still hold hot\n")
+    expect result.stdout.contains(
+      "Unfinished after detector failures: hot\nOut of service: A, which may still hold hot\n"
+    )
     expect Rack.commands(1) == ["1 CLEAR"] and result.exit_code == 1
   })
 }
@@ -194,7 +196,9 @@ test "a sample that no detector can count is returned, and reported as unfinishe
   with_lab(() => {
     for _ in 0..2 { fail_three_counts() }
     result = count()
-    expect result.stdout.ends_with("Unfinished: hot\nCounts: 8 started, 2 recorded, 6 aborted\n")
+    expect result.stdout.ends_with(
+      "Unfinished after detector failures: hot\nCounts: 8 started, 2 recorded, 6 aborted\n"
+    )
     expect result.exit_code == 1 and Rack.is_empty()
   })
 }
@@ -236,7 +240,7 @@ test "a signal aborts the running counts, empties the detectors and reports the 
       hot       400.0    3.7  0.92       0.1           30.0               30.0  A         unfinished
 
       Hit the time cap: none
-      Unfinished: hot
+      Unfinished when the run was stopped: hot
       Counts: 3 started, 2 recorded, 1 aborted
 
       """

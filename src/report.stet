@@ -63,7 +63,15 @@ fn summary(schedule: Schedule) -> Text {
   var text = "Hit the time cap: {if capped.is_empty() { "none" } else { capped.join(", ") }}\n"
 
   unfinished = sample_names(schedule, job => job.progress.verdict() is none)
-  if not unfinished.is_empty() { text.add("Unfinished: {unfinished.join(", ")}\n") }
+  if not unfinished.is_empty() {
+    cause = if schedule.is_stopping {
+      "when the run was stopped"
+    } else {
+      "after detector failures"
+    }
+
+    text.add("Unfinished {cause}: {unfinished.join(", ")}\n")
+  }
 
   for station in schedule.stations {
     if station.activity is not :out_of_service { continue }

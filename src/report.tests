@@ -40,7 +40,7 @@ test "the report shows each sample's result, and what needs attention" {
     later         -      -     -       2.5            0.0                0.0  -         unfinished
 
     Hit the time cap: blank
-    Unfinished: stuck, later
+    Unfinished after detector failures: stuck, later
     Out of service: B, which may still hold stuck
     Counts: 6 started, 5 recorded, 1 aborted
 
