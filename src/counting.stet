@@ -45,6 +45,9 @@ fn run_count(edit instrument: any Instrument, name: Str, take count: StartedCoun
     last take_reading(_, order) returned taken and order == ended.order and taken == reading
   }
 
+  // A good reading is never thrown away, which would bias the rates.
+  claim before StartedCount.abort(_) { take_reading never returned _ }
+
   reading = take_reading(edit instrument, count.order) catch fault {
     reason = if tasks.is_canceled() { "the run was stopped" } else { fault.reason[..] }
     subject = count.order.count.subject
@@ -86,6 +89,8 @@ fn run_detector(take instrument: any Instrument, detector: Size, name: Str) {
   claim before scheduler.confirm_cleared(confirmed) {
     confirmed == detector and last clear returned true
   }
+
+  claim before scheduler.retire(retired) { retired == detector and last clear returned false }
 
   loop {
     match scheduler.next_work(detector) {

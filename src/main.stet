@@ -18,6 +18,11 @@ import ./simulated { SimulatedDetector }
 // There's no way around the functions whose claims say when these may be called.
 claim never uses Schedule.record except [scheduler.serve]
 claim never uses Schedule.confirm_cleared except [scheduler.serve]
+claim never uses Schedule.abort except [scheduler.serve]
+claim never uses Schedule.retire except [scheduler.serve]
+claim never uses Schedule.stop except [scheduler.serve]
+claim never uses scheduler.StartedCount.abort except [counting.run_count]
+claim never uses scheduler.retire except [counting.run_detector]
 claim never uses scheduler.StartedCount.record except [counting.run_count]
 claim never uses scheduler.confirm_cleared except [counting.run_detector]
 

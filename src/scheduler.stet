@@ -80,6 +80,18 @@ pub fn serve(edit schedule: Schedule, on_count_ended: fn(EndedCount)) {
       and request == Request { detector, message: :confirm_cleared }
   }
 
+  // Nor is a count discarded or a detector retired, unless that detector asked for it.
+  claim before Schedule.abort(_, detector) {
+    last mailbox.receive<Request, Step?> returned some((_, request))
+      and request.detector == detector
+      and request.message is :abort(_)
+  }
+
+  claim before Schedule.retire(_, detector) {
+    last mailbox.receive<Request, Step?> returned some((_, request))
+      and request == Request { detector, message: :retire }
+  }
+
   var askers = List<Asker>()
   while tasks.uncanceled(forever, () => mailbox.receive(Inbox)) is some((ticket, request)) {
     // Nothing waits from here until the work is handed out, so no count is started after a stop.
