@@ -122,6 +122,15 @@ test "--slice sets the length of a slice" with scenarios {
   })
 }
 
+test "a count of an hour isn't taken to be late" with scenarios {
+  with_lab(() => {
+    write_file("samples.csv", "{sample_header}hot,1,7200\n")
+    result = run_command("samples.csv detectors.csv --slice 7200")
+    expect Rack.commands(0) == ["1 CLEAR", "2 BACKGROUND 3600", "3 SAMPLE 3600 hot", "4 CLEAR"]
+    expect result.exit_code == 0 and result.stderr == ""
+  })
+}
+
 table BadReply | text: Str?                  | reason: Str {
   fault        | "3 FAULT no high voltage\n" | "no high voltage"
   cut_short    | "3 DONE 30 12"              | "the connection was lost"
@@ -309,6 +318,18 @@ test "the log has a row for each count, and later runs add to it" with scenarios
       "A,hot,sample,30,30,12030,recorded",
       "A,hot,background,30,,,aborted",
     ]
+  })
+}
+
+test "dead time and a total of zero get from the wire to the report and the log" with scenarios {
+  with_lab(() => {
+    write_file("samples.csv", "{sample_header}hot,5,3600\n")
+    Rack.sabotage("2 BACKGROUND 30", "2 DONE 29.999999 0\n")
+    Rack.sabotage("3 SAMPLE 30 hot", "3 DONE 12.5 2500\r\n")
+    expect run_command(logged_run).stdout.lines()[1]
+      == "hot       200.0    4.0  2.00         5           12.5               30.0  A         reached target"
+    expect logged_rows()[1..]
+      == ["A,hot,background,30,29.999999,0,recorded", "A,hot,sample,30,12.5,2500,recorded"]
   })
 }
 
