@@ -2,10 +2,15 @@
 
 ## Open questions about the spec
 - **How are the detectors reached?** The spec names no instrument. The program speaks a small line protocol of its own over TCP, so a real counter needs an adapter.
-- **Does a time cap include the sample's background counts?** It does here. It covers the preset seconds of every recorded count. Aborted counts use none of it.
-- **Are the detectors equally efficient?** The spec gives no efficiencies, so a sample that a failure moves to another detector keeps its counts, and its net rates are averaged. If the detectors differ, that average is wrong.
+- **Does a time cap include the sample's background counts?** It does here. It covers the preset seconds of every recorded count. Aborted counts use none of it. But a background that a failing detector recorded does, even if that detector never counted the sample, so a sample with a very short cap can hit it with no rate.
+- **Are the detectors equally efficient?** The spec gives no efficiencies, so a sample that a failure moves to another detector keeps its counts, and its net rates are averaged. If the detectors differ, that average is wrong. It's weighted by the sample's live time, so counts from a much noisier detector can keep a sample from a target that it would reach on the quiet one alone. Weighting by variance would avoid that, but is biased at low counts.
 - **What are the listed background rates for?** They only steer the split. What's subtracted from a sample is always the background that was measured for it, on the same detector.
 - **At what confidence is the target?** One standard deviation, from counting statistics alone.
+- **Should a detector get a second turn at a sample?** It doesn't. One that fails every count for longer than twenty seconds gives up a sample about every half minute, and never gets those back, so a lone detector's long outage can end the night. It could instead rest and try again, but a run might then not end by itself.
+- **Should a first slice be shorter?** It's split evenly, as the sample's rate isn't known yet. So a sample whose cap is only a slice or two may hit it, where the best ratio would have reached the target. A smaller `--slice` avoids that.
+- **Should a run go on without a detector that can't be cleared at the start?** It does. If a killed run left a sample in that one, the others are still asked to load it, and it's up to the changer to refuse. Refusing the run would be safe, but one dead detector would then hold up the rest.
+- **Can a detector say who it is?** Not in this protocol. So one that's listed under two different IP addresses, or is used by two runs at once, can be given two counts.
+- **Is one log kept for many nights?** Each row rewrites the whole file while the detectors wait, which takes about 3 ms at 1 MB and 0.3 s at 150 MB. Appending would stay quick, but a power cut could leave half a row.
 
 ## Rules that must always hold
 1. Every count that was started is recorded with its live time and total counts, or aborted and discarded. Nothing is half-recorded.
@@ -21,6 +26,7 @@
 - In the split, the listed background rate weighs as much as ten minutes of measurement, and dead time is allowed for.
 - The target is tested after every count. A net rate of zero or less never reaches it. A total of zero counts is taken to be as uncertain as one count.
 - A sample that's moved with one second of its cap left is counted for that second with no background, so that count isn't in its net rate. It may then hit its cap with no rate at all.
+- The report's live times cover every recorded count, including any that's left out of the net rate because its detector didn't count both the sample and the background.
 - A slice and a cap are whole seconds, and at least 2. A target is above 0% and at most 100%.
 - An empty list is refused, and so is a name or an address that's listed twice, whatever its case. A real run also looks up each address once, at the start, and is refused if two lead to the same IP address and port. A name that can't be looked up then isn't compared.
 - No sample is started until every detector has been cleared, or has been put out of service.
