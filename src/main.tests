@@ -212,6 +212,24 @@ test "a sample that no detector can count is returned, and reported as unfinishe
   })
 }
 
+test "a sample whose cap goes by without a net rate is unfinished" with scenarios {
+  with_lab(() => {
+    write_file("samples.csv", "{sample_header}hot,5,2\n")
+    for number in [3, 5, 7] {
+      Rack.sabotage("{number} SAMPLE 1 hot", "{number} FAULT tripped\n")
+    }
+
+    result = count()
+    expect result.stdout.lines()[1].ends_with(" unfinished") and result.exit_code == 1
+    expect result.stdout.ends_with("""
+      Hit the time cap: none
+      Unfinished after detector failures: hot
+      Counts: 5 started, 2 recorded, 3 aborted
+
+      """)
+  })
+}
+
 test "a detector that's switched off or unknown leaves the samples to the others" with scenarios {
   address = each("127.0.0.1:7999", "unknown.invalid:7999")
   with_lab(() => {
