@@ -132,10 +132,11 @@ fn measure(edit schedule: Schedule, detectors: [Detector], log: Path?) -> Bool {
 fn run(options: Options) -> u8 {
   claim before Schedule.new(_, _, slice_seconds) { slice_seconds == options.slice }
 
-  // A script can take the exit code 0 to mean that no sample was left unfinished.
+  // A script can take the exit code 0 to mean that every sample was finished, and has a net rate.
   claim if succeeds and result == 0 {
-    last report.is_all_well(final) returned true
-      and every job in final.jobs { job.progress.verdict() is not none }
+    last report.is_all_well(final) returned true and every job in final.jobs {
+      job.progress.verdict() is not none and job.progress.estimate() is not none
+    }
   }
 
   samples = read_samples(options.samples.path())

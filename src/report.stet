@@ -37,6 +37,9 @@ fn row(schedule: Schedule, progress: Progress) -> List<Text> {
     none => "unfinished"
   }
 
+  // No sample passes for finished without a net rate.
+  claim if progress.estimate() is none { result.last() == "unfinished" }
+
   tallies = progress.tallies
   detectors = tallies
     .filter(tally => not tally.sample.is_empty())
