@@ -2,7 +2,7 @@
 
 ## Open questions about the spec
 - **How are the detectors reached?** The spec names no instrument. The program speaks a small line protocol of its own over TCP, so a real counter needs an adapter.
-- **Does a time cap include the sample's background counts?** It does here. It covers the preset seconds of every recorded count. Aborted counts use none of it. But a background that a failing detector recorded does, even if that detector never counted the sample, so a sample with a very short cap can hit it with no rate.
+- **Does a time cap include the sample's background counts?** It does here. It covers the preset seconds of every recorded count. Aborted counts use none of it. But a background that a failing detector recorded does, even if that detector never counted the sample, so a sample with a very short cap can use it up with no rate.
 - **Are the detectors equally efficient?** The spec gives no efficiencies, so a sample that a failure moves to another detector keeps its counts, and its net rates are averaged. If the detectors differ, that average is wrong. It's weighted by the sample's live time, so counts from a much noisier detector can keep a sample from a target that it would reach on the quiet one alone. Weighting by variance would avoid that, but is biased at low counts.
 - **What are the listed background rates for?** They only steer the split. What's subtracted from a sample is always the background that was measured for it, on the same detector.
 - **At what confidence is the target?** One standard deviation, from counting statistics alone.
@@ -19,13 +19,15 @@
 4. A slice's sample and background seconds are never negative, and add up exactly to the slice.
 5. A sample's recorded counts never run past its time cap.
 6. A sample is counted until it reaches its target or its cap, and no further, unless the run is stopped or no detector can count it. The report says which.
+7. Exit code 0 means that every sample has a net rate.
 
 ## Other rules
 - Samples are started in the list's order, and each stays on one detector until it's done.
 - A slice counts the background first. A sample's first slice on a detector is split evenly. Later ones bring its totals toward the best ratio, so one side may get a whole slice.
 - In the split, the listed background rate weighs as much as ten minutes of measurement, and dead time is allowed for.
 - The target is tested after every count. A net rate of zero or less never reaches it. A total of zero counts is taken to be as uncertain as one count.
-- A sample that's moved with one second of its cap left is counted for that second with no background, so that count isn't in its net rate. It may then hit its cap with no rate at all.
+- A sample that's moved with one second of its cap left is counted for that second with no background, so that count isn't in its net rate.
+- A sample that uses up its cap without a net rate gets no further count, and is reported as unfinished.
 - The report's live times cover every recorded count, including any that's left out of the net rate because its detector didn't count both the sample and the background.
 - A slice and a cap are whole seconds, and at least 2. A target is above 0% and at most 100%.
 - An empty list is refused, and so is a name or an address that's listed twice, whatever its case. A real run also looks up each address once, at the start, and is refused if two lead to the same IP address and port. A name that can't be looked up then isn't compared.

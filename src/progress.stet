@@ -3,7 +3,8 @@ import ./inputs { CountingTime, Sample }
 import ./slices { Split }
 import ./statistics { Estimate, Reading, Subject, Tally }
 
-pub type Verdict = reached_target | hit_cap
+// A sample has `no_rate` if its cap went by with no detector counting both it and its background.
+pub type Verdict = reached_target | hit_cap | no_rate
 
 pub data Count { subject: Subject, seconds: Int }
 
@@ -60,12 +61,17 @@ fn Progress.meets_target(self) -> Bool {
 pub fn Progress.verdict(self) -> Verdict? {
   claim (result is some(:reached_target))
     == (statistics.estimate(@tallies) is some(estimate) and estimate.meets(@sample.target_percent))
-  claim if result is some(:hit_cap) { @spent_seconds == @sample.cap_seconds }
+  claim if result is some(:hit_cap | :no_rate) { @spent_seconds == @sample.cap_seconds }
+  claim (result is some(:no_rate))
+    == (@spent_seconds == @sample.cap_seconds and @estimate() is none)
   claim if result is none { @spent_seconds < @sample.cap_seconds }
 
   if @meets_target() { return :reached_target }
-  if @spent_seconds == @sample.cap_seconds { :hit_cap } else { none }
+  if @spent_seconds < @sample.cap_seconds { return none }
+  if @estimate() is none { :no_rate } else { :hit_cap }
 }
+
+pub fn Progress.is_unfinished(self) -> Bool { @verdict() is none | some(:no_rate) }
 
 // Starts a new slice on another detector, whose background has to be measured afresh.
 pub fn Progress.move_to(edit self, detector: Size, listed_rate: F64) {

@@ -81,10 +81,10 @@ test "the longest cap and slice are shared without loss" {
   expect progress.verdict() == :hit_cap and progress.spent_seconds == Int.max_value()
 }
 
-test "a sample that's moved with one second left hits its cap, without a made-up rate" {
+test "a sample that's moved with one second left ends at its cap, without a made-up rate" {
   var progress = started(100.0, 2)
   expect progress.count_once(8) == "background 1"
   progress.move_to(1, 1.0)
   expect progress.count_to_end(8) == "sample 1"
-  expect progress.verdict() == :hit_cap and progress.estimate() is none
+  expect progress.verdict() == :no_rate and progress.estimate() is none
 }

@@ -25,7 +25,7 @@ fn result_text(progress: Progress) -> Str {
   match progress.verdict() {
     some(:reached_target) => "reached target"
     some(:hit_cap) => "hit cap"
-    none => "unfinished"
+    some(:no_rate) | none => "unfinished"
   }
 }
 
@@ -34,7 +34,7 @@ fn row(schedule: Schedule, progress: Progress) -> List<Text> {
   claim result.last() == match progress.verdict() {
     some(:reached_target) => "reached target"
     some(:hit_cap) => "hit cap"
-    none => "unfinished"
+    some(:no_rate) | none => "unfinished"
   }
 
   // No sample passes for finished without a net rate.
@@ -65,7 +65,7 @@ fn summary(schedule: Schedule) -> Text {
   capped = sample_names(schedule, job => job.progress.verdict() is some(:hit_cap))
   var text = "Hit the time cap: {if capped.is_empty() { "none" } else { capped.join(", ") }}\n"
 
-  unfinished = sample_names(schedule, job => job.progress.verdict() is none)
+  unfinished = sample_names(schedule, job => job.progress.is_unfinished())
   if not unfinished.is_empty() {
     cause = if schedule.is_stopping {
       "when the run was stopped"
@@ -97,8 +97,8 @@ pub fn text(schedule: Schedule) -> Text {
   "{results}\n{summary(schedule)}"
 }
 
-// Whether every sample has its verdict, and every detector is in working order.
+// Whether every sample is finished, and every detector is in working order.
 pub fn is_all_well(schedule: Schedule) -> Bool {
-  schedule.jobs.all(job => job.progress.verdict() is not none)
+  schedule.jobs.all(job => not job.progress.is_unfinished())
     and schedule.stations.all(station => station.activity is not :out_of_service)
 }
