@@ -26,7 +26,7 @@
 - A slice counts the background first. A sample's first slice on a detector is split evenly. Later ones bring its totals toward the best ratio, so one side may get a whole slice.
 - In the split, the listed background rate weighs as much as ten minutes of measurement, and dead time is allowed for.
 - The target is tested after every count. A net rate of zero or less never reaches it. A total of zero counts is taken to be as uncertain as one count.
-- A sample that's moved with one second of its cap left is counted for that second with no background, so that count isn't in its net rate.
+- A sample's turn on a detector always begins with a background count, even with only one second of its cap left.
 - A sample that uses up its cap without a net rate gets no further count, and is reported as unfinished.
 - The report's live times cover every recorded count, including any that's left out of the net rate because its detector didn't count both the sample and the background.
 - A slice and a cap are whole seconds, and at least 2. A target is above 0% and at most 100%.

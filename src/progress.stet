@@ -78,6 +78,7 @@ pub fn Progress.move_to(edit self, detector: Size, listed_rate: F64) {
   claim @tallies == old @tallies + [Tally { detector }]
   claim identical(@listed_rate, listed_rate) and @is_at_start_of_slice()
   claim @verdict() == (old self).verdict()
+  claim if @spent_seconds < @sample.cap_seconds { @next_count().subject is :background }
 
   tally = Tally { detector }
   slice = min(@slice_seconds, @sample.cap_seconds - @spent_seconds)

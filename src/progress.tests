@@ -85,6 +85,14 @@ test "a sample that's moved with one second left ends at its cap, without a made
   var progress = started(100.0, 2)
   expect progress.count_once(8) == "background 1"
   progress.move_to(1, 1.0)
-  expect progress.count_to_end(8) == "sample 1"
+  expect progress.count_to_end(8) == "background 1"
   expect progress.verdict() == :no_rate and progress.estimate() is none
+}
+
+test "a last second goes to a new detector's background, and the earlier rate stands" {
+  var progress = started(1.0, 61)
+  for _ in 0..2 { _ = progress.count_once(8) }
+  progress.move_to(1, 1.0)
+  expect progress.count_to_end(8) == "background 1"
+  expect progress.verdict() == :hit_cap and progress.estimate()?.net_rate == 8.0
 }

@@ -278,6 +278,9 @@ pub fn Schedule.next_step(edit self, detector: Size) -> Step {
   claim @stations[detector].aborts_in_a_row
     == if @stations[detector].sample == earlier.sample { earlier.aborts_in_a_row } else { 0 }
 
+  // Every turn begins with a background count.
+  claim if result is :count(order) and earlier.sample is none { order.count.subject is :background }
+
   // It's for that detector's own sample, and fits in the time that the sample has left.
   claim if result is :count(order) {
     @stations[detector].sample is some(sample)

@@ -29,6 +29,8 @@ fn best_sample_fraction(tally: Tally, listed_rate: F64) -> F64 {
 fn sample_share(slice: Seconds, tally: Tally, listed_rate: F64) -> Int {
   claim 0 <= result <= slice
 
+  // A lone second goes to the background, since a sample count is no use without one.
+  if slice == 1 and tally.background.is_empty() { return 0 }
   if tally.sample.is_empty() or tally.background.is_empty() { return slice - slice / 2 }
 
   total_after = F64(tally.sample.seconds) + F64(tally.background.seconds) + F64(slice)
