@@ -18,6 +18,11 @@ data Chamber {
 // If it's none, the detector stays silent. A CLEAR that's sabotaged clears nothing.
 pub data Sabotage { command: Text, reply: Text? }
 
+// It begins with the first sample count. A detector that hangs up does so on every command, and
+// one with no high voltage still clears.
+pub type OutageKind = hangs_up | no_high_voltage
+pub data Outage { kind: OutageKind, length: Duration, began: MonotonicTime? = none }
+
 pub shared port Rack = FakeRack {
   begin,
   end,
@@ -25,23 +30,23 @@ pub shared port Rack = FakeRack {
   is_empty,
   commands,
   sabotage,
+  plan_outage,
   take_sabotage,
 }
 
 pub type FakeRack {
   chambers: List<Chamber> = List.filled(2, Chamber {}),
   planned: List<Sabotage> = [],
+  outage: Outage? = none,
 }
 
 pub fn FakeRack.new() -> FakeRack { FakeRack {} }
 
 // Returns a mark by which `end` can tell that the count was stopped in the meantime.
-pub fn FakeRack.begin(edit self, detector: Size, line: Str) -> Int {
+pub fn FakeRack.begin(edit self, detector: Size, line: Str, is_sabotaged: Bool) -> Int {
   edit chamber = @chambers[detector]
   chamber.commands.push(line)
-  if line.ends_with(" CLEAR") and @planned.any(planned => planned.command == line) {
-    return chamber.clearings
-  }
+  if line.ends_with(" CLEAR") and is_sabotaged { return chamber.clearings }
 
   words = line.words().list()
   chamber.holds = if words[1] == "SAMPLE" { words[3] } else { none }
@@ -75,8 +80,29 @@ pub fn FakeRack.sabotage(edit self, command: Str, reply: Str?) {
   @planned.push(Sabotage { command, reply })
 }
 
-pub fn FakeRack.take_sabotage(edit self, line: Str) -> Sabotage? {
+pub fn FakeRack.plan_outage(edit self, kind: OutageKind, length: Duration) {
+  @outage = Outage { kind, length }
+}
+
+// What's sent in place of the right reply, or none if the command is spared.
+fn Outage.reply_to(edit self, line: Str, now: MonotonicTime) -> Text? {
+  words = line.words().list()
+  if @began is none and words[1] == "SAMPLE" { @began = now }
+  if now >= (try @began) + @length { return none }
+  if @kind is :hangs_up { return "" }
+  if words[1] == "CLEAR" { none } else { "{words[0]} FAULT no high voltage\n" }
+}
+
+pub fn FakeRack.take_sabotage(edit self, line: Str, now: MonotonicTime) -> Sabotage? {
+  if edit @outage is some(outage) and outage.reply_to(line, now) is some(reply) {
+    return Sabotage { command: line, reply }
+  }
+
   @planned.remove(try @planned.find_where(planned => planned.command == line))
+}
+
+fn net_rate(sample: Str) -> Int {
+  if sample == "hot" { 400 } else if sample.starts_with("warm") { 9 } else { 0 }
 }
 
 fn answer(detector: Size, line: Str, mark: Int) -> Text {
@@ -86,7 +112,7 @@ fn answer(detector: Size, line: Str, mark: Int) -> Text {
   seconds = words[2].to_int() else panic("a count has a preset time")
   _ = tasks.sleep(1s * seconds)
   Rack.end(detector, mark)
-  rate = background_rates[detector] + if words.get(3) == "hot" { 400 } else { 0 }
+  rate = background_rates[detector] + net_rate(words.get(3) else "")
   "{words[0]} DONE {seconds} {rate * seconds}\n"
 }
 
@@ -96,8 +122,9 @@ fn converse(detector: Size, client: net.Conn) {
     line = lines.line().utf8_lossy()
     expect not is_first or line.ends_with(" CLEAR")
     is_first = false
-    mark = Rack.begin(detector, line)
-    if Rack.take_sabotage(line) is some(sabotage) {
+    planned = Rack.take_sabotage(line, Clock.monotonic())
+    mark = Rack.begin(detector, line, planned is not none)
+    if planned is some(sabotage) {
       reply = sabotage.reply else continue
       client.add(reply)
       if reply.ends_with("\n") { continue }

@@ -2,7 +2,7 @@
 import server/scenarios {
   CommandResult, read_file, run_command, set_disk_fault, start_command, wait, write_file,
 }
-import ./fake_detectors { FakeRack, Rack }
+import ./fake_detectors { FakeRack, OutageKind, Rack }
 
 const sample_header = "name,target_percent,cap_seconds\n"
 const detector_header = "name,background_cps,address\n"
@@ -227,6 +227,22 @@ test "a sample whose cap goes by without a net rate is unfinished" with scenario
       Counts: 5 started, 2 recorded, 3 aborted
 
       """)
+  })
+}
+
+// Counts twelve samples on one detector.
+fn count_through_outage(kind: OutageKind, length: Duration) -> CommandResult {
+  rows = List.filled_by(12, at => "warm{at + 1},5,600\n")
+  write_file("samples.csv", sample_header + rows.join(""))
+  write_file("detectors.csv", "{detector_header}A,1,127.0.0.1:7001\n")
+  Rack.plan_outage(kind, length)
+  count()
+}
+
+test "a detector that reboots for 45 seconds still finishes every sample" with scenarios {
+  with_lab(() => {
+    result = count_through_outage(:hangs_up, 45s)
+    expect result.stdout.count("reached target") == 12 and result.exit_code == 0
   })
 }
 
