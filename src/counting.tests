@@ -58,10 +58,21 @@ fn FakeBench.is_sound(self) -> Bool {
   @chambers.all(chamber => chamber.running <= 1) and Set.of(held).size == held.size
 }
 
-// A time in which every detector fails any count, and perhaps any clearing, as soon as it's asked.
-data Outage { from: MonotonicTime, length: Duration, spoils_clearing: Bool = false }
+// A time in which the first few detectors fail any count, and perhaps any clearing. They do so as
+// soon as they're asked, unless they hang.
+data Outage {
+  from: MonotonicTime,
+  length: Duration,
+  spoils_clearing: Bool = false,
+  hangs: Bool = false,
+  detector_count: DetectorCount = 3,
+}
 
-fn Outage.is_now(self) -> Bool { @from <= Clock.monotonic() < @from + @length }
+fn Outage.strike(self, detector: Size) {
+  if detector >= @detector_count or not (@from <= Clock.monotonic() < @from + @length) { return }
+  if @hangs { pass_time(forever) }
+  fail Fault { reason: "no power" }
+}
 
 data FakeInstrument { detector: Size, outage: Outage? }
 
@@ -73,9 +84,7 @@ fn pass_time(time: Duration) {
 
 FakeInstrument is Instrument {
   fn clear(edit self) {
-    if @outage is some(outage) and outage.spoils_clearing and outage.is_now() {
-      fail Fault { reason: "no power" }
-    }
+    if @outage is some(outage) and outage.spoils_clearing { outage.strike(@detector) }
 
     mishap = next_mishap("clear")
     pass_time(if mishap is :hangs { forever } else { 1s })
@@ -85,7 +94,7 @@ FakeInstrument is Instrument {
 
   fn count(edit self, order: Order) -> Reading {
     Bench.begin(@detector, order, Clock.monotonic())
-    if @outage is some(outage) and outage.is_now() { fail Fault { reason: "no high voltage" } }
+    if @outage is some(outage) { outage.strike(@detector) }
 
     mishap = next_mishap("count")
     preset = 1s * order.count.seconds
@@ -217,6 +226,31 @@ test "an outage of under twenty seconds costs no sample its turn, and no detecto
   schedule = count_vials(detector_count, Outage { from, length: 1ms * length_ms, spoils_clearing })
   expect_books_balance(schedule)
   expect schedule.jobs.all(job => job.place is :done and job.progress.tallies.size == 1)
+  expect schedule.stations.all(station => station.activity is :ready)
+}
+
+// Counting begins after a second, when the detectors have been cleared.
+type CountingSecond = Int where 1 <= it <= 300
+type LongOutageMs = Int where 0 <= it < 1_800_000
+
+test "an outage of under half an hour costs no sample its result, and no detector its place" (
+  second: CountingSecond,
+  length_ms: LongOutageMs,
+  hangs: Bool,
+  struck_count: DetectorCount,
+  detector_count: DetectorCount,
+) with Bench = FakeBench {} {
+  outage = Outage {
+    from: Clock.monotonic() + 1s * second,
+    length: 1ms * length_ms,
+    spoils_clearing: true,
+    hangs,
+    detector_count: struck_count,
+  }
+
+  schedule = count_vials(detector_count, outage)
+  expect_books_balance(schedule)
+  expect schedule.jobs.all(job => job.place is :done)
   expect schedule.stations.all(station => station.activity is :ready)
 }
 
