@@ -11,6 +11,9 @@ const clear_attempts = 3
 // This gives a passing fault time to pass before the next attempt. A stop cuts it short.
 const pause_after_failure = 10s
 
+// This gives an outage time to pass. A stop cuts it short too.
+const rest_time = 60s
+
 // How long a changer may take to move a vial, beyond any counting time.
 pub const handling_time = 2m
 
@@ -90,7 +93,7 @@ fn run_detector(take instrument: any Instrument, detector: Size, name: Str) {
     confirmed == detector and last clear returned true
   }
 
-  claim before scheduler.retire(retired) { retired == detector and last clear returned false }
+  claim before scheduler.fail_clearing(failed) { failed == detector and last clear returned false }
 
   loop {
     match scheduler.next_work(detector) {
@@ -98,8 +101,15 @@ fn run_detector(take instrument: any Instrument, detector: Size, name: Str) {
       :clear => if clear(edit instrument, name) {
         scheduler.confirm_cleared(detector)
       } else {
+        scheduler.fail_clearing(detector)
+      }
+      :rest => {
+        warn(name, "resting for {rest_time.seconds()} s")
+        _ = tasks.sleep(rest_time)
+      }
+      :retire => {
         warn(name, "out of service")
-        scheduler.retire(detector)
+        return
       }
       :finish => return
     }

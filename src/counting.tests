@@ -346,3 +346,24 @@ test "a clearing that's under way at a stop, and succeeds, isn't made again"
   schedule = tasks.cancel_when(() => count_vials(1), () => sim.sleep(41.5s))
   expect schedule.aborted == 1 and Clock.monotonic() - began == 42s
 }
+
+// The first count fails at 31s, and the clearings at 42s, 53s and 64s.
+const jam: List<Mishap> = [:breaks_off, :breaks_off, :breaks_off, :breaks_off, :nothing]
+
+test "a detector that can't be cleared rests for a minute, and goes on with its sample"
+    with Bench = FakeBench { mishaps: jam } {
+  began = Clock.monotonic()
+  schedule = tasks.cancel_when(() => count_vials(1), () => sim.sleep(130s))
+  expect Bench.books().last_begun_at == began + 64s + 60s + 1s
+  expect schedule.jobs.map(job => job.progress.tallies.size) == [1, 0, 0]
+}
+
+test "a stop cuts that rest short, and leaves one attempt at clearing" (is_still_jammed: Bool)
+    with Bench = FakeBench {
+      mishaps: if is_still_jammed { [Mishap.breaks_off] + jam } else { jam },
+    } {
+  began = Clock.monotonic()
+  schedule = tasks.cancel_when(() => count_vials(1), () => sim.sleep(70s))
+  expect Clock.monotonic() - began == 71s and schedule.started == 1
+  expect schedule.stations[0].activity == if is_still_jammed { :out_of_service } else { :ready }
+}

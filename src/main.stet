@@ -19,10 +19,10 @@ import ./simulated { SimulatedDetector }
 claim never uses Schedule.record except [scheduler.serve]
 claim never uses Schedule.confirm_cleared except [scheduler.serve]
 claim never uses Schedule.abort except [scheduler.serve]
-claim never uses Schedule.retire except [scheduler.serve]
+claim never uses Schedule.fail_clearing except [scheduler.serve]
 claim never uses Schedule.stop except [scheduler.serve]
 claim never uses scheduler.StartedCount.abort except [counting.run_count]
-claim never uses scheduler.retire except [counting.run_detector]
+claim never uses scheduler.fail_clearing except [counting.run_detector]
 claim never uses scheduler.StartedCount.record except [counting.run_count]
 claim never uses scheduler.confirm_cleared except [counting.run_detector]
 

@@ -187,8 +187,10 @@ test "a sample goes to no other detector until its own says that it's empty" wit
   reply = each(BadClearing.all)
   with_lab(() => {
     fail_three_counts()
-    for number in ["8", "9", "10"] {
-      text = reply.text.map(it => it.replace("#", number))
+
+    // There are three attempts before the first of its 30 rests, and three after each.
+    for number in 8..8 + 3 * 31 {
+      text = reply.text.map(it => it.replace("#", "{number}"))
       Rack.sabotage("{number} CLEAR", text)
     }
 
@@ -198,6 +200,7 @@ test "a sample goes to no other detector until its own says that it's empty" wit
       "Unfinished after detector failures: hot\nOut of service: A, which may still hold hot\n"
     )
     expect Rack.commands(1) == ["1 CLEAR"] and result.exit_code == 1
+    expect result.stderr.count("A: resting") == 30 and result.stderr.count("A: out of service") == 1
   })
 }
 
@@ -243,6 +246,14 @@ test "a detector that reboots for 45 seconds still finishes every sample" with s
   with_lab(() => {
     result = count_through_outage(:hangs_up, 45s)
     expect result.stdout.count("reached target") == 12 and result.exit_code == 0
+    expect result.stderr == """
+      countq: A: aborted a sample count for warm1: it closed the connection
+      countq: A: couldn't be cleared: it closed the connection
+      countq: A: couldn't be cleared: it closed the connection
+      countq: A: couldn't be cleared: it closed the connection
+      countq: A: resting for 60 s
+
+      """
   })
 }
 

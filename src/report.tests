@@ -18,7 +18,7 @@ test "the report shows each sample's result, and what needs attention" {
     cap_seconds: 200,
   })
 
-  var schedule = Schedule(samples, [("A", 1.0), ("B", 1.0)], 200)
+  var schedule = Schedule(samples, [("A", 1.0), ("B", 1.0)], 200, max_rests: 0)
   for detector in 0..2 { schedule.clear(detector) }
 
   schedule.count(0, 100s, 400)
@@ -29,7 +29,7 @@ test "the report shows each sample's result, and what needs attention" {
   schedule.count(1, 99.5s, 8)
   expect schedule.next_step(1) is :count(_)
   schedule.abort(1)
-  schedule.retire(1)
+  schedule.fail_clearing(1)
 
   expect not is_all_well(schedule)
   expect text(schedule) == """

@@ -1,12 +1,15 @@
 // The sample queue, and what each detector is doing. It decides every step, and uses no ports.
 // Samples and detectors are known by their positions in their lists.
-import ./inputs { CountingTime, Name, Sample }
+import ./inputs { CountingTime, Name, RestCount, Sample }
 import ./progress { Count, Progress, gains }
 import ./statistics { Reading, Tally }
 
 // After this many aborted counts in a row, a detector leaves its sample to the others. It carries
 // on with the next one, since the fault may be the vial's.
 const max_aborts = 3
+
+// This many rests add up to half an hour.
+pub const default_max_rests = 30
 
 pub type Place = queued | on_detector(Size) | done
 pub data Job { progress: Progress, place: Place = :queued }
@@ -22,16 +25,19 @@ pub data Station {
   activity: Activity = :unchecked,
   sample: Size? = none,
   aborts_in_a_row: Int = 0,
+  rests_in_a_row: Int = 0,  // Since it last recorded a count, and including one that's due.
+  is_due_a_rest: Bool = false,
 }
 
 pub spec fn Station.is_free(self) -> Bool { @activity is :ready and @sample is none }
 
 pub data Order { sample_name: Name, count: Count }
-pub type Step = count(Order) | clear | wait | finish
+pub type Step = count(Order) | clear | rest | wait | retire | finish
 
 pub type Schedule {
   pub readonly jobs: List<Job>,
   pub readonly stations: List<Station>,
+  pub readonly max_rests: RestCount,
   pub readonly started: Int = 0,
   pub readonly recorded: Int = 0,
   pub readonly aborted: Int = 0,
@@ -86,6 +92,8 @@ pub type Schedule {
   claim every method {
     @jobs.size == (old @jobs).size and @stations.size == (old @stations).size
   }
+
+  claim every method { @max_rests == old @max_rests }
 
   // The samples and the length of their slices stay as they were asked for.
   claim every method {
@@ -152,6 +160,17 @@ pub spec fn awaits_clearing(before: Station, after: Station) -> Bool {
   }
 }
 
+// Whether the station is due one more rest, or is out of service because it has had them all.
+pub spec fn rests_or_retires(before: Station, after: Station, max_rests: Int) -> Bool {
+  if before.rests_in_a_row < max_rests {
+    after.is_due_a_rest
+      and after.rests_in_a_row == before.rests_in_a_row + 1
+      and after.activity is not :out_of_service
+  } else {
+    after.activity is :out_of_service
+  }
+}
+
 // Whether its progress is unchanged, but for an empty tally if a detector took it from the queue.
 pub spec fn keeps_totals(before: Job, after: Job) -> Bool {
   if before.place is :queued and after.place is :on_detector(detector) {
@@ -190,6 +209,7 @@ pub fn Schedule.new(
   samples: [Sample],
   detectors: [(Name, F64)],
   slice_seconds: CountingTime,
+  max_rests: RestCount = default_max_rests,
 ) -> Schedule {
   claim result.jobs.size == samples.size and result.stations.size == detectors.size
   claim every sample, job in result.jobs {
@@ -199,14 +219,16 @@ pub fn Schedule.new(
   }
 
   claim every station in result.stations {
-    station.activity is :unchecked and station.sample is none
+    station.activity is :unchecked and station.sample is none and station.rests_in_a_row == 0
   }
 
   claim result.started == 0 and result.recorded == 0 and not result.is_stopping
+  claim result.max_rests == max_rests
 
   Schedule {
     jobs: samples.map(sample => Job { progress: Progress(sample, slice_seconds) }),
     stations: detectors.map(((name, listed_rate)) => Station { name, listed_rate }),
+    max_rests,
   }
 }
 
@@ -224,6 +246,16 @@ fn Job.is_open_to(self, detector: Size) -> Bool {
 
 fn Station.may_return_a_sample(self) -> Bool {
   @sample is not none and @activity is not :out_of_service
+}
+
+// A limit on rests is what ends a run in which a detector never recovers.
+fn Station.rest_or_retire(edit self, max_rests: RestCount) {
+  if @rests_in_a_row < max_rests {
+    @rests_in_a_row += 1
+    @is_due_a_rest = true
+  } else {
+    @activity = :out_of_service
+  }
 }
 
 fn Schedule.take_from_queue(edit self, detector: Size) -> Size? {
@@ -295,13 +327,20 @@ pub fn Schedule.next_step(edit self, detector: Size) -> Step {
     :clear => earlier.activity is :unchecked | :needs_clearing
       or (earlier.sample is some(sample)
         and (@is_stopping or @jobs[sample].progress.verdict() is not none))
+    :rest => earlier.is_due_a_rest and not @is_stopping
     :wait => earlier.is_free() and not @is_stopping and any other in @stations {
       other.activity is :unchecked
         or (other.sample is not none and other.activity is not :out_of_service)
     }
-    :finish => earlier.activity is :out_of_service
-      or (earlier.is_free()
-        and (@is_stopping or every sample in 0..@jobs.size { @has_no_work(detector, sample) }))
+    :retire => earlier.activity is :out_of_service
+    :finish => earlier.is_free()
+      and (@is_stopping or every sample in 0..@jobs.size { @has_no_work(detector, sample) })
+  }
+
+  // A rest that's due comes before any other work, and is taken once.
+  claim if earlier.is_due_a_rest and not @is_stopping { result is :rest | :retire }
+  claim if result is :rest {
+    identical(@stations[detector], Station { ..earlier, is_due_a_rest: false })
   }
 
   // Once every detector is checked, none waits while the queue has a sample that it hasn't had.
@@ -312,10 +351,15 @@ pub fn Schedule.next_step(edit self, detector: Size) -> Step {
   }
 
   claim if result is :clear { @stations[detector].activity is :unchecked | :needs_clearing }
-  claim if result is :wait | :finish { identical(self, old self) }
+  claim if result is :wait | :retire | :finish { identical(self, old self) }
   claim keeps_other_stations(old self, self, detector)
 
-  if @stations[detector].activity is :out_of_service { return :finish }
+  if @stations[detector].activity is :out_of_service { return :retire }
+  if @stations[detector].is_due_a_rest and not @is_stopping {
+    @stations[detector].is_due_a_rest = false
+    return :rest
+  }
+
   if @stations[detector].activity is not :ready { return :clear }
   if @stations[detector].sample is some(sample) { return @step_with_sample(detector, sample) }
   if @is_stopping { return :finish }
@@ -331,6 +375,7 @@ pub fn Schedule.record(edit self, detector: Size, reading: Reading) {
   require @stations[detector].activity is :counting
   claim @recorded == old @recorded + 1 and @aborted == old @aborted
   claim @stations[detector].activity is :ready and @stations[detector].aborts_in_a_row == 0
+  claim @stations[detector].rests_in_a_row == 0
 
   // The whole reading goes to the detector's own sample, and nothing goes to any other.
   claim @jobs.size == (old @jobs).size
@@ -355,6 +400,7 @@ pub fn Schedule.record(edit self, detector: Size, reading: Reading) {
   @jobs[sample].progress.record(reading)
   @stations[detector].activity = :ready
   @stations[detector].aborts_in_a_row = 0
+  @stations[detector].rests_in_a_row = 0
   @recorded += 1
 }
 
@@ -406,13 +452,25 @@ pub fn Schedule.confirm_cleared(edit self, detector: Size) {
 }
 
 // The detector couldn't be cleared.
-pub fn Schedule.retire(edit self, detector: Size) {
+pub fn Schedule.fail_clearing(edit self, detector: Size) {
   require @stations[detector].activity is :unchecked | :needs_clearing
 
   // Its sample may still be inside, so no other detector can have it.
-  claim @stations[detector].sample == (old @stations)[detector].sample
-  claim @stations[detector].activity is :out_of_service
+  spec earlier = (old @stations)[detector]
+  claim @stations[detector].sample == earlier.sample
   claim keeps_other_stations(old self, self, detector)
 
-  @stations[detector].activity = :out_of_service
+  // It gets no rest after a stop, or at the start of a run, when all the others are waiting for it.
+  claim if earlier.activity is :unchecked or @is_stopping {
+    @stations[detector].activity is :out_of_service
+  } else {
+    rests_or_retires(earlier, @stations[detector], @max_rests)
+  }
+
+  edit station = @stations[detector]
+  if station.activity is :unchecked or @is_stopping {
+    station.activity = :out_of_service
+  } else {
+    station.rest_or_retire(@max_rests)
+  }
 }

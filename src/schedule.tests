@@ -40,8 +40,8 @@ test "nothing is counted until every detector is cleared or out of service" {
   expect schedule.ask(0) == "clear"
   schedule.confirm_cleared(0)
   expect schedule.ask(0) == "wait"
-  schedule.retire(1)
-  expect schedule.ask(0) == "background a" and schedule.ask(1) == "finish"
+  schedule.fail_clearing(1)
+  expect schedule.ask(0) == "background a" and schedule.ask(1) == "retire"
 }
 
 test "a sample moves on after three aborts in a row, and is left when every detector has failed" {
@@ -60,12 +60,17 @@ test "a sample moves on after three aborts in a row, and is left when every dete
   expect schedule.jobs[0].progress.spent_seconds == 10
 }
 
-test "a sample stays in a detector that can't be cleared" {
+test "a sample stays in a detector that can't be cleared, through its rests and after them" {
   var schedule = cleared(["a"])
   expect schedule.ask(0) == "background a"
   schedule.abort(0)
-  schedule.retire(0)
-  expect schedule.ask(1) == "finish"
+  for _ in 0..30 {
+    schedule.fail_clearing(0)
+    expect schedule.ask(0) == "rest" and schedule.ask(1) == "wait" and schedule.ask(0) == "clear"
+  }
+
+  schedule.fail_clearing(0)
+  expect schedule.ask(0) == "retire" and schedule.ask(1) == "finish"
   expect schedule.jobs[0].place == :on_detector(0)
 }
 

@@ -7,7 +7,7 @@ import server/mailbox
 import ./schedule { Order, Schedule, Step }
 import ./statistics { Reading }
 
-type Message = ask | record(Order, Reading) | abort(Order) | confirm_cleared | retire
+type Message = ask | record(Order, Reading) | abort(Order) | confirm_cleared | fail_clearing
 pub type Request { detector: Size, message: Message }
 
 // Only `:ask` is answered with a step.
@@ -19,7 +19,7 @@ pub unique type StartedCount { detector: Size, pub readonly order: Order } must 
 // An aborted count has no reading.
 pub data EndedCount { detector_name: Text, order: Order, reading: Reading? }
 
-pub unique type Work = count(StartedCount) | clear | finish
+pub unique type Work = count(StartedCount) | clear | rest | retire | finish
 
 fn send(detector: Size, message: Message) -> Step? {
   tasks.uncanceled(forever, () => mailbox.call(Inbox, Request { detector, message })) catch e {
@@ -32,6 +32,8 @@ pub fn next_work(detector: Size) -> Work {
   match send(detector, :ask) {
     some(:count(order)) => :count(StartedCount { detector, order })
     some(:clear) => :clear
+    some(:rest) => :rest
+    some(:retire) => :retire
     some(:finish) => :finish
     some(:wait) | none => panic("the scheduler holds its answer until it has a step")
   }
@@ -49,7 +51,7 @@ pub fn StartedCount.abort(take self) {
 
 pub fn confirm_cleared(detector: Size) { _ = send(detector, :confirm_cleared) }
 
-pub fn retire(detector: Size) { _ = send(detector, :retire) }
+pub fn fail_clearing(detector: Size) { _ = send(detector, :fail_clearing) }
 
 data Asker { ticket: mailbox.Ticket, detector: Size }
 
@@ -80,16 +82,16 @@ pub fn serve(edit schedule: Schedule, on_count_ended: fn(EndedCount)) {
       and request == Request { detector, message: :confirm_cleared }
   }
 
-  // Nor is a count discarded or a detector retired, unless that detector asked for it.
+  // Nor is it told that a count or a clearing failed, unless that detector said so.
   claim before Schedule.abort(_, detector) {
     last mailbox.receive<Request, Step?> returned some((_, request))
       and request.detector == detector
       and request.message is :abort(_)
   }
 
-  claim before Schedule.retire(_, detector) {
+  claim before Schedule.fail_clearing(_, detector) {
     last mailbox.receive<Request, Step?> returned some((_, request))
-      and request == Request { detector, message: :retire }
+      and request == Request { detector, message: :fail_clearing }
   }
 
   var askers = List<Asker>()
@@ -111,7 +113,7 @@ pub fn serve(edit schedule: Schedule, on_count_ended: fn(EndedCount)) {
         ended = EndedCount { detector_name, order, reading: none }
       }
       :confirm_cleared => schedule.confirm_cleared(detector)
-      :retire => schedule.retire(detector)
+      :fail_clearing => schedule.fail_clearing(detector)
     }
 
     askers = hand_out_work(edit schedule, askers)
