@@ -35,7 +35,7 @@
 - A count is aborted if the detector reports a fault, hangs up, sends a bad reply, reports no live time or more than the preset, or is two minutes late. After a pause of ten seconds the detector is cleared, and the count is made again. So a fault that passes within twenty seconds costs no sample its turn.
 - After three aborts in a row, the sample goes back in the queue for the detectors that haven't had it, and this detector takes the next. If none is left to try, the sample is reported as unfinished.
 - A detector gets three attempts at clearing, ten seconds apart and of up to two minutes each. If they all fail, it rests, keeps its sample, and then makes three more. At the start of a run it goes out of service instead.
-- A rest lasts 60 s, and is announced by one warning that names the detector. A detector may take 30 with no count of its own recorded between them. When it's due one more, it's out of service for the rest of the run.
+- A rest lasts 60 s, and is announced by one warning that names the detector. A detector may take as many as `--rests` says, 30 by default, with no count of its own recorded between them. When it's due one more, it's out of service for the rest of the run.
 - If a detector goes out of service without confirming that it's empty, its sample may still be inside. So no other detector gets it, and the report names it.
 - The report lists the unfinished samples as "when the run was stopped" if it was, and otherwise as "after detector failures".
 - SIGTERM and SIGHUP stop a run as Ctrl-C does. No count or rest is started after that, and a rest is cut short. Each detector that isn't known to be empty then gets one attempt at clearing, which may be one that's under way, and the program ends by the signal. A second Ctrl-C ends it at once.

@@ -8,10 +8,10 @@ import system
 import tasks
 import ./count_log
 import ./counting
-import ./inputs { BadList, CountingTime, Detector, Sample }
+import ./inputs { BadList, CountingTime, Detector, RestCount, Sample }
 import ./link { Link }
 import ./report
-import ./schedule { Schedule }
+import ./schedule { Schedule, default_max_rests }
 import ./scheduler
 import ./simulated { SimulatedDetector }
 
@@ -31,15 +31,16 @@ const time_to_stop = counting.handling_time * 2 + 1m
 
 // Counts each sample until it reaches its target uncertainty or its time cap.
 data Options {
-  samples: cli.File,         // a CSV file with name, target_percent and cap_seconds
-  detectors: cli.File,       // a CSV file with name, background_cps and address
+  samples: cli.File,  // a CSV file with name, target_percent and cap_seconds
+  detectors: cli.File,  // a CSV file with name, background_cps and address
   slice: CountingTime = 60,  // the seconds in a slice, which a sample shares with its background
-  simulate: Bool,            // rehearse on simulated detectors, with each sample's expected_cps
-  log: cli.File?,            // add a row to this CSV file as each count ends
+  rests: RestCount = default_max_rests,  // the most rests in a row for a failing detector
+  simulate: Bool,  // rehearse on simulated detectors, with each sample's expected_cps
+  log: cli.File?,  // add a row to this CSV file as each count ends
 } where not simulate or log is none, "--log is only for real counts, and not for --simulate"
 
 Options is cli.Cli {
-  samples as "SAMPLES", detectors as "DETECTORS", slice as "--slice SECONDS"
+  samples as "SAMPLES", detectors as "DETECTORS", slice as "--slice SECONDS", rests as "--rests N"
 }
 
 // A reason not to start counting.
@@ -130,7 +131,9 @@ fn measure(edit schedule: Schedule, detectors: [Detector], log: Path?) -> Bool {
 }
 
 fn run(options: Options) -> u8 {
-  claim before Schedule.new(_, _, slice_seconds) { slice_seconds == options.slice }
+  claim before Schedule.new(_, _, slice_seconds, max_rests) {
+    slice_seconds == options.slice and max_rests == options.rests
+  }
 
   // A script can take the exit code 0 to mean that every sample was finished, and has a net rate.
   claim if succeeds and result == 0 {
@@ -141,7 +144,12 @@ fn run(options: Options) -> u8 {
 
   samples = read_samples(options.samples.path())
   detectors = read_detectors()
-  var schedule = Schedule(samples, detectors.map(it => (it.name, it.background_cps)), options.slice)
+  var schedule = Schedule(
+    samples,
+    detectors.map(it => (it.name, it.background_cps)),
+    options.slice,
+    options.rests,
+  )
   var heading = "", is_log_whole = true
   if options.simulate {
     rehearse(edit schedule, samples, detectors)

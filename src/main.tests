@@ -60,8 +60,8 @@ test "a bad detector list is refused" with scenarios {
   })
 }
 
-fn count() -> CommandResult {
-  always(() => Rack.is_sound(), () => run_command("samples.csv detectors.csv"))
+fn count(options: Str = "") -> CommandResult {
+  always(() => Rack.is_sound(), () => run_command("samples.csv detectors.csv {options}"))
 }
 
 test "a detector that's listed by its name and by its number is refused" with scenarios {
@@ -234,12 +234,12 @@ test "a sample whose cap goes by without a net rate is unfinished" with scenario
 }
 
 // Counts twelve samples on one detector.
-fn count_through_outage(kind: OutageKind, length: Duration) -> CommandResult {
+fn count_through_outage(kind: OutageKind, length: Duration, options: Str = "") -> CommandResult {
   rows = List.filled_by(12, at => "warm{at + 1},5,600\n")
   write_file("samples.csv", sample_header + rows.join(""))
   write_file("detectors.csv", "{detector_header}A,1,127.0.0.1:7001\n")
   Rack.plan_outage(kind, length)
-  count()
+  count(options)
 }
 
 test "a detector that reboots for 45 seconds still finishes every sample" with scenarios {
@@ -254,6 +254,67 @@ test "a detector that reboots for 45 seconds still finishes every sample" with s
       countq: A: resting for 60 s
 
       """
+  })
+}
+
+test "--rests sets how often a detector rests before it's out of service" with scenarios {
+  rests = each(0, 1, 40)
+  with_lab(() => {
+    result = count_through_outage(:hangs_up, 24h, "--rests {rests}")
+    expect result.stderr.count("A: resting") == rests
+    expect result.stderr.count("A: couldn't be cleared") == 3 * (rests + 1)
+    expect result.stderr.ends_with("countq: A: out of service\n") and result.exit_code == 1
+    expect result.stdout.contains("\nOut of service: A, which may still hold warm1\n")
+  })
+}
+
+test "--rests has to be a whole number, 0 or more" with scenarios {
+  with_lab(() => {
+    for options in ["--simulate --rests -1", "--rests 1.5", "--rests many", "--rests=", "--rests"] {
+      result = count(options)
+      expect result.exit_code == 2 and result.stdout == "" and result.stderr.contains("--rests")
+    }
+
+    expect Rack.commands(0).is_empty()
+  })
+}
+
+fn rehearse_blanks(rows: Str, options: Str) -> CommandResult {
+  write_file("samples.csv", "name,target_percent,cap_seconds,expected_cps\n{rows}")
+  write_file("detectors.csv", "{detector_header}A,0,127.0.0.1:9001\n")
+  count("--simulate {options}")
+}
+
+test "--rests makes no difference to a run with no failures" with scenarios {
+  with_lab(() => {
+    expect rehearse_blanks("Blank,5,2,0\n", "--rests 0") == CommandResult {
+      stdout: """
+        SIMULATED: these are not measurements.
+
+        Sample  Net cps  ± cps  ± %  Target %  Sample live s  Background live s  Detector  Result
+        Blank       0.0    1.4    -         5            1.0                1.0  A         hit cap
+
+        Hit the time cap: Blank
+        Counts: 2 started, 2 recorded, 0 aborted
+
+        """,
+    }
+
+    for options in ["--rests 500", ""] {
+      expect rehearse_blanks("Blank 1,5,61,0\nBlank 2,10,3,0\n", options) == CommandResult {
+        stdout: """
+          SIMULATED: these are not measurements.
+
+          Sample   Net cps  ± cps  ± %  Target %  Sample live s  Background live s  Detector  Result
+          Blank 1    0.000  0.046    -         5           31.0               30.0  A         hit cap
+          Blank 2      0.0    1.1    -        10            2.0                1.0  A         hit cap
+
+          Hit the time cap: Blank 1, Blank 2
+          Counts: 5 started, 5 recorded, 0 aborted
+
+          """,
+      }
+    }
   })
 }
 
