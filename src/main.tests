@@ -257,6 +257,13 @@ test "a detector that reboots for 45 seconds still finishes every sample" with s
   })
 }
 
+test "a detector with no high voltage for 135 seconds still finishes every sample" with scenarios {
+  with_lab(() => {
+    result = count_through_outage(:no_high_voltage, 135s)
+    expect result.stdout.count("reached target") == 12 and result.exit_code == 0
+  })
+}
+
 test "--rests sets how often a detector rests before it's out of service" with scenarios {
   rests = each(0, 1, 40)
   with_lab(() => {
