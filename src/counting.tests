@@ -236,6 +236,7 @@ type LongOutageMs = Int where 0 <= it < 1_800_000
 test "an outage of under half an hour costs no sample its result, and no detector its place" (
   second: CountingSecond,
   length_ms: LongOutageMs,
+  spoils_clearing: Bool,
   hangs: Bool,
   struck_count: DetectorCount,
   detector_count: DetectorCount,
@@ -243,7 +244,7 @@ test "an outage of under half an hour costs no sample its result, and no detecto
   outage = Outage {
     from: Clock.monotonic() + 1s * second,
     length: 1ms * length_ms,
-    spoils_clearing: true,
+    spoils_clearing,
     hangs,
     detector_count: struck_count,
   }
