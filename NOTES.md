@@ -6,7 +6,6 @@
 - **Are the detectors equally efficient?** The spec gives no efficiencies, so a sample that a failure moves to another detector keeps its counts, and its net rates are averaged. If the detectors differ, that average is wrong. It's weighted by the sample's live time, so counts from a much noisier detector can keep a sample from a target that it would reach on the quiet one alone. Weighting by variance would avoid that, but is biased at low counts.
 - **What are the listed background rates for?** They only steer the split. What's subtracted from a sample is always the background that was measured for it, on the same detector.
 - **At what confidence is the target?** One standard deviation, from counting statistics alone.
-- **Should a detector get a second turn at a sample?** It doesn't. One that fails every count for longer than twenty seconds gives up a sample about every half minute, and never gets those back, so a lone detector's long outage can end the night. It could instead rest and try again, but a run might then not end by itself.
 - **Should a first slice be shorter?** It's split evenly, as the sample's rate isn't known yet. So a sample whose cap is only a slice or two may hit it, where the best ratio would have reached the target. A smaller `--slice` avoids that.
 - **Should a run go on without a detector that can't be cleared at the start?** It does. If a killed run left a sample in that one, the others are still asked to load it, and it's up to the changer to refuse. Refusing the run would be safe, but one dead detector would then hold up the rest.
 - **Can a detector say who it is?** Not in this protocol. So one that's listed under two different IP addresses, or is used by two runs at once, can be given two counts.
@@ -20,20 +19,24 @@
 5. A sample's recorded counts never run past its time cap.
 6. A sample is counted until it reaches its target or its cap, and no further, unless the run is stopped or no detector can count it. The report says which.
 7. Exit code 0 means that every sample has a net rate.
+8. With the default rests, once counting has begun, a single outage that fails every count for under half an hour puts no detector out of service, and leaves no sample short of both its target and its cap.
+9. A run ends by itself, whatever fails.
 
 ## Other rules
-- Samples are started in the list's order, and each stays on one detector until it's done.
-- A slice counts the background first. A sample's first slice on a detector is split evenly. Later ones bring its totals toward the best ratio, so one side may get a whole slice.
+- A detector takes the first queued sample, in the list's order, that has used no turn on it, or else the first that has used one. Unless that detector fails, the sample stays there until it's done.
+- A slice counts the background first. The first slice of a turn is split evenly. Later ones bring its totals toward the best ratio, so one side may get a whole slice.
 - In the split, the listed background rate weighs as much as ten minutes of measurement, and dead time is allowed for.
 - The target is tested after every count. A net rate of zero or less never reaches it. A total of zero counts is taken to be as uncertain as one count.
 - A sample's turn on a detector always begins with a background count, even with only one second of its cap left.
 - A sample that uses up its cap without a net rate gets no further count, and is reported as unfinished.
-- The report's live times cover every recorded count, including any that's left out of the net rate because its detector didn't count both the sample and the background.
+- The report's live times cover every recorded count, including any that's left out of the net rate because its turn didn't count both the sample and the background.
 - A slice and a cap are whole seconds, and at least 2. A target is above 0% and at most 100%.
 - An empty list is refused, and so is a name or an address that's listed twice, whatever its case. A real run also looks up each address once, at the start, and is refused if two lead to the same IP address and port. A name that can't be looked up then isn't compared.
 - No sample is started until every detector has been cleared, or has been put out of service.
 - A count is aborted if the detector reports a fault, hangs up, sends a bad reply, reports no live time or more than the preset, or is two minutes late. After a pause of ten seconds the detector is cleared, and the count is made again. So a fault that passes within twenty seconds costs no sample its turn.
-- After three aborts in a row, the sample goes back in the queue for the detectors that haven't had it, and this detector takes the next. If none is left to try, the sample is reported as unfinished.
+- After three aborts in a row, the detector is cleared, its sample goes back in the queue, and it rests. It does so even if there's nothing left for it to take, so a run can end up to a minute after its last count.
+- A sample may use two turns on each detector. A turn is used if it ends in three aborted sample counts, but not if it ends in three aborted backgrounds. A sample with no turn left on any working detector is reported as unfinished.
+- Coming back to a detector is like any move: a new slice, split evenly, with its own background. The report's Detector column names a detector once.
 - A detector gets three attempts at clearing, ten seconds apart and of up to two minutes each. If they all fail, it rests, keeps its sample, and then makes three more. At the start of a run it goes out of service instead.
 - A rest lasts 60 s, and is announced by one warning that names the detector. A detector may take as many as `--rests` says, 30 by default, with no count of its own recorded between them. When it's due one more, it's out of service for the rest of the run.
 - If a detector goes out of service without confirming that it's empty, its sample may still be inside. So no other detector gets it, and the report names it.

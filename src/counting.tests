@@ -139,13 +139,14 @@ fn expect_books_balance(schedule: Schedule) {
   for job in schedule.jobs {
     own = books.delivered.filter(it => it.order.sample_name == job.progress.sample.name)
     expect own.sum(it => it.order.count.seconds) == job.progress.spent_seconds
-    for tally in job.progress.tallies {
+    for detector in 0..schedule.stations.size {
+      turns = job.progress.tallies.filter(tally => tally.detector == detector)
       for subject in Subject.all {
-        total = if subject is :sample { tally.sample } else { tally.background }
-        counts =
-          own.filter(it => it.detector == tally.detector and it.order.count.subject == subject)
-        expect total.counts == counts.sum(it => it.reading.counts)
-        expect total.live_time.ms() == counts.sum(it => it.reading.live_time.ms())
+        totals =
+          turns.map(tally => if subject is :sample { tally.sample } else { tally.background })
+        counts = own.filter(it => it.detector == detector and it.order.count.subject == subject)
+        expect totals.sum(it => it.counts) == counts.sum(it => it.reading.counts)
+        expect totals.sum(it => it.live_time.ms()) == counts.sum(it => it.reading.live_time.ms())
       }
     }
   }
@@ -155,7 +156,8 @@ fn expect_books_balance(schedule: Schedule) {
   }
 }
 
-// A sample is unfinished only if it's stuck in a detector, or every working one has tried it.
+// A sample is left with time to spare only if it's stuck in a detector, or every working one has
+// failed it twice.
 fn expect_nothing_neglected(schedule: Schedule) {
   for job in schedule.jobs {
     if job.progress.verdict() is not none { continue }
@@ -165,8 +167,7 @@ fn expect_nothing_neglected(schedule: Schedule) {
     }
 
     for detector, station in schedule.stations {
-      has_tried = job.progress.tallies.any(tally => tally.detector == detector)
-      expect has_tried or station.activity is :out_of_service
+      expect job.turns_used_on(detector) == 2 or station.activity is :out_of_service
     }
   }
 }
@@ -278,7 +279,8 @@ test "the report names each unfinished sample, and blames a stop only if there w
   schedule = tasks.cancel_when(() => count_vials(detector_count), () => sim.sleep(stop_after))
   was_stopped = Clock.monotonic() - began >= stop_after
 
-  unfinished = Vial.all.filter(vial => schedule.jobs[Int(vial)].progress.verdict() is none)
+  unfinished =
+    Vial.all.filter(vial => schedule.jobs[Int(vial)].progress.verdict() is none | some(:no_rate))
   cause = if was_stopped { "when the run was stopped" } else { "after detector failures" }
   line = "Unfinished {cause}: {unfinished.map(vial => "{vial.name}").join(", ")}"
   shown = report.text(schedule).lines().filter(it => it.starts_with("Unfinished")).join("\n")
@@ -367,4 +369,20 @@ test "a stop cuts that rest short, and leaves one attempt at clearing" (is_still
   schedule = tasks.cancel_when(() => count_vials(1), () => sim.sleep(70s))
   expect Clock.monotonic() - began == 71s and schedule.started == 1
   expect schedule.stations[0].activity == if is_still_jammed { :out_of_service } else { :ready }
+}
+
+// The counts fail at 1s, 12s and 23s, and the detector is empty at 34s.
+test "a stop cuts short the rest of a detector that's empty" with Bench = FakeBench {} {
+  began = Clock.monotonic()
+  outage = Outage { from: began, length: 1h }
+  schedule = tasks.cancel_when(() => count_vials(1, outage), () => sim.sleep(50s))
+  expect Clock.monotonic() - began == 50s and schedule.started == 3
+  expect schedule.stations[0].activity is :ready
+}
+
+// One detector rests from 34s to 94s. The other ends its first slice at 61s, and then a background.
+test "the other detectors carry on while one rests" with Bench = FakeBench {} {
+  outage = Outage { from: Clock.monotonic(), length: 1h, detector_count: 1 }
+  schedule = tasks.cancel_when(() => count_vials(2, outage), () => sim.sleep(90s))
+  expect schedule.stations[0].rests_in_a_row == 1 and schedule.recorded == 3
 }

@@ -162,6 +162,16 @@ fn fail_three_counts() {
   }
 }
 
+// Makes every sample count fail, in both of its turns on both detectors.
+fn fail_every_turn() {
+  for _ in 0..2 {
+    fail_three_counts()
+    for number in [10, 12, 14] {
+      Rack.sabotage("{number} SAMPLE 30 hot", "{number} FAULT tripped\n")
+    }
+  }
+}
+
 test "a sample moves once its detector is empty, and gets the new one's background" with scenarios {
   with_lab(() => {
     fail_three_counts()
@@ -206,10 +216,10 @@ test "a sample goes to no other detector until its own says that it's empty" wit
 
 test "a sample that no detector can count is returned, and reported as unfinished" with scenarios {
   with_lab(() => {
-    for _ in 0..2 { fail_three_counts() }
+    fail_every_turn()
     result = count()
     expect result.stdout.ends_with(
-      "Unfinished after detector failures: hot\nCounts: 8 started, 2 recorded, 6 aborted\n"
+      "Unfinished after detector failures: hot\nCounts: 16 started, 4 recorded, 12 aborted\n"
     )
     expect result.exit_code == 1 and Rack.is_empty()
   })
@@ -261,6 +271,34 @@ test "a detector with no high voltage for 135 seconds still finishes every sampl
   with_lab(() => {
     result = count_through_outage(:no_high_voltage, 135s)
     expect result.stdout.count("reached target") == 12 and result.exit_code == 0
+    expect result.stderr.count("A: resting") == 2
+  })
+}
+
+test "a sample that comes back starts afresh, and its detector is named once" with scenarios {
+  with_lab(() => {
+    write_file("samples.csv", "{sample_header}hot,0.7,3600\n")
+    write_file("detectors.csv", "{detector_header}A,1,127.0.0.1:7001\n")
+    for number in [4, 6, 8] {
+      Rack.sabotage("{number} SAMPLE 60 hot", "{number} FAULT tripped\n")
+    }
+
+    Rack.sabotage("10 BACKGROUND 30", "10 DONE 30 90\n")
+    result = run_command("samples.csv detectors.csv")
+    expect Rack.commands(0)[8..] == ["9 CLEAR", "10 BACKGROUND 30", "11 SAMPLE 30 hot", "12 CLEAR"]
+    expect result.stdout.lines()[1]
+      == "hot       399.0    2.6  0.65       0.7           60.0               60.0  A         reached target"
+    expect result.stderr.count("A: resting") == 1 and result.exit_code == 0
+  })
+}
+
+test "a detector that's out of service and empty leaves its sample to another" with scenarios {
+  with_lab(() => {
+    fail_three_counts()
+    result = count("--rests 0")
+    expect result.stdout.contains("B         reached target\n")
+    expect result.stdout.contains("\nOut of service: A\n") and result.exit_code == 1
+    expect result.stderr.ends_with("tripped\ncountq: A: out of service\n")
   })
 }
 
@@ -372,7 +410,7 @@ test "a signal aborts the running counts, empties the detectors and reports the 
 test "the report tells a run that was stopped from a sample that couldn't be counted"
     with scenarios {
   with_lab(() => {
-    for _ in 0..2 { fail_three_counts() }
+    fail_every_turn()
     expect count().stdout.contains("\nUnfinished after detector failures: hot\n")
 
     stopped = start_command("samples.csv detectors.csv")

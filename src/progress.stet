@@ -3,7 +3,7 @@ import ./inputs { CountingTime, Sample }
 import ./slices { Split }
 import ./statistics { Estimate, Reading, Subject, Tally }
 
-// A sample has `no_rate` if its cap went by with no detector counting both it and its background.
+// A sample has `no_rate` if its cap went by with no turn counting both it and its background.
 pub type Verdict = reached_target | hit_cap | no_rate
 
 pub data Count { subject: Subject, seconds: Int }
@@ -73,7 +73,8 @@ pub fn Progress.verdict(self) -> Verdict? {
 
 pub fn Progress.is_unfinished(self) -> Bool { @verdict() is none | some(:no_rate) }
 
-// Starts a new slice on another detector, whose background has to be measured afresh.
+// Starts a turn with a new slice. The background is measured afresh, even on a detector that has
+// had the sample before.
 pub fn Progress.move_to(edit self, detector: Size, listed_rate: F64) {
   claim @tallies == old @tallies + [Tally { detector }]
   claim identical(@listed_rate, listed_rate) and @is_at_start_of_slice()

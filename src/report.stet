@@ -41,9 +41,12 @@ fn row(schedule: Schedule, progress: Progress) -> List<Text> {
   claim if progress.estimate() is none { result.last() == "unfinished" }
 
   tallies = progress.tallies
-  detectors = tallies
-    .filter(tally => not tally.sample.is_empty())
-    .map(tally => "{schedule.stations[tally.detector].name}")
+  var detectors = List<Text>()
+  for tally in tallies {
+    if not tally.sample.is_empty() {
+      detectors.push_unique(schedule.stations[tally.detector].name)
+    }
+  }
 
   var cells: List<Text> = [progress.sample.name]
   cells.append(progress.estimate().map(estimate => estimate_cells(estimate)) else ["-", "-", "-"])

@@ -4,15 +4,23 @@ import ./inputs { CountingTime, Name, RestCount, Sample }
 import ./progress { Count, Progress, gains }
 import ./statistics { Reading, Tally }
 
-// After this many aborted counts in a row, a detector leaves its sample to the others. It carries
-// on with the next one, since the fault may be the vial's.
+// After this many aborted counts in a row, a detector gives up its sample, since the fault may be
+// the vial's. It also rests, since the fault may be its own.
 const max_aborts = 3
+
+// The turns that a sample may use on each detector.
+const max_turns = 2
 
 // This many rests add up to half an hour.
 pub const default_max_rests = 30
 
 pub type Place = queued | on_detector(Size) | done
-pub data Job { progress: Progress, place: Place = :queued }
+
+// A turn is a sample's stay on a detector. It's only used if it ends in aborted sample counts, and
+// `used_turns` has the detector of each one that did.
+pub data Job { progress: Progress, place: Place = :queued, used_turns: List<Size> = [] }
+
+pub fn Job.turns_used_on(self, detector: Int) -> Int { @used_turns.count(it => it == detector) }
 
 // To clear a detector is to stop any count and return its sample to the changer. It's only `ready`
 // once it has confirmed that, or has finished a count.
@@ -124,6 +132,11 @@ pub type Schedule {
     }
   }
 
+  // A turn can only be used as the sample leaves a detector.
+  claim every method except [confirm_cleared] {
+    every sample, job in @jobs { job.used_turns == (old @jobs)[sample].used_turns }
+  }
+
   // Once a detector has nothing more to do for a sample, it never will, so it's safe to finish.
   claim every method {
     every sample in 0..@jobs.size {
@@ -141,13 +154,21 @@ pub type Schedule {
     every detector, earlier in old @stations { awaits_clearing(earlier, @stations[detector]) }
   }
 
-// Whether the sample has its verdict, has had its turn on this detector, or is stuck in a detector
-// that's out of service.
+// Whether the sample has its verdict, has used both its turns on this detector, or is stuck in a
+// detector that's out of service.
 pub spec fn Schedule.has_no_work(self, detector: Int, sample: Int) -> Bool {
   @jobs.get(sample) is some(job)
     and (job.progress.verdict() is not none
-      or job.progress.tallies.any(tally => tally.detector == detector)
+      or job.turns_used_on(detector) >= 2
       or (job.place is :on_detector(holder) and @stations[holder].activity is :out_of_service))
+}
+
+// Whether the detector has a sample that it should go on counting.
+pub spec fn Schedule.has_work_in_hand(self, detector: Size) -> Bool {
+  @stations.get(detector) is some(station)
+    and station.sample is some(sample)
+    and @jobs[sample].progress.verdict() is none
+    and not @is_stopping
 }
 
 // Whether the station has lost neither its sample nor its need to be cleared.
@@ -239,11 +260,6 @@ pub fn Schedule.stop(edit self) {
   @is_stopping = true
 }
 
-// A detector that gave up on a sample isn't offered it again, so failures can't go on forever.
-fn Job.is_open_to(self, detector: Size) -> Bool {
-  @place is :queued and not @progress.tallies.any(tally => tally.detector == detector)
-}
-
 fn Station.may_return_a_sample(self) -> Bool {
   @sample is not none and @activity is not :out_of_service
 }
@@ -258,10 +274,20 @@ fn Station.rest_or_retire(edit self, max_rests: RestCount) {
   }
 }
 
+// Returns the first queued sample of those that have used the fewest turns on this detector.
+fn Schedule.next_in_queue(self, detector: Size) -> Size? {
+  for used in 0..max_turns {
+    found = @jobs.find_where(job => job.place is :queued and job.turns_used_on(detector) == used)
+    if found is not none { return found }
+  }
+
+  none
+}
+
 fn Schedule.take_from_queue(edit self, detector: Size) -> Size? {
   require @stations[detector].sample is none
 
-  sample = try @jobs.find_where(job => job.is_open_to(detector))
+  sample = try @next_in_queue(detector)
   @jobs[sample].place = :on_detector(detector)
   @jobs[sample].progress.move_to(detector, @stations[detector].listed_rate)
   @stations[detector].sample = sample
@@ -305,6 +331,18 @@ pub fn Schedule.next_step(edit self, detector: Size) -> Step {
     every station in @stations { station.activity is not :unchecked }
   }
 
+  // It takes the first queued sample that has used no turn on it, or else the first that has used
+  // one.
+  claim if (old @stations)[detector].sample is none and @stations[detector].sample is some(taken) {
+    used = (old @jobs)[taken].turns_used_on(detector)
+    used < 2 and every sample, job in old @jobs {
+      if job.place is :queued {
+        job.turns_used_on(detector) > used
+          or (job.turns_used_on(detector) == used and sample >= taken)
+      }
+    }
+  }
+
   // A new sample starts with no aborts against it.
   spec earlier = (old @stations)[detector]
   claim @stations[detector].aborts_in_a_row
@@ -343,7 +381,7 @@ pub fn Schedule.next_step(edit self, detector: Size) -> Step {
     identical(@stations[detector], Station { ..earlier, is_due_a_rest: false })
   }
 
-  // Once every detector is checked, none waits while the queue has a sample that it hasn't had.
+  // Once every detector is checked, none waits while the queue has a sample with a turn left there.
   claim if result is :wait and every station in @stations { station.activity is not :unchecked } {
     every sample, job in @jobs {
       if job.place is :queued { @has_no_work(detector, sample) }
@@ -429,15 +467,29 @@ pub fn Schedule.confirm_cleared(edit self, detector: Size) {
   // It keeps a sample that needs more counting, unless the run is stopping or three counts in a row
   // were aborted.
   spec earlier = (old @stations)[detector]
-  claim @stations[detector].activity is :ready
+  spec has_work = (old self).has_work_in_hand(detector)
+  spec gives_up = has_work and earlier.aborts_in_a_row >= 3
   claim @stations[detector].aborts_in_a_row == earlier.aborts_in_a_row
-  claim if earlier.sample is some(sample)
-      and @jobs[sample].progress.verdict() is none
-      and not @is_stopping
-      and earlier.aborts_in_a_row < 3 {
-    @stations[detector].sample == sample
+  claim @stations[detector].sample == if has_work and not gives_up { earlier.sample } else { none }
+
+  // Giving up a sample is the only reason to rest.
+  claim if gives_up {
+    rests_or_retires(earlier, @stations[detector], @max_rests)
   } else {
-    @stations[detector].sample is none
+    @stations[detector].rests_in_a_row == earlier.rests_in_a_row
+      and @stations[detector].is_due_a_rest == earlier.is_due_a_rest
+  }
+
+  claim @stations[detector].activity is :ready
+    or (gives_up and @stations[detector].activity is :out_of_service)
+
+  // It uses that sample's turn, unless the aborted counts were backgrounds, with no vial inside.
+  claim every sample, job in old @jobs {
+    if gives_up and earlier.sample == sample and job.progress.next_count().subject is :sample {
+      @jobs[sample].used_turns == job.used_turns + [detector]
+    } else {
+      @jobs[sample].used_turns == job.used_turns
+    }
   }
 
   // It speaks for no other detector.
@@ -445,7 +497,13 @@ pub fn Schedule.confirm_cleared(edit self, detector: Size) {
 
   @stations[detector].activity = :ready
   sample = @stations[detector].sample else return
-  if @needs_counting(sample) and @stations[detector].aborts_in_a_row < max_aborts { return }
+  if @needs_counting(sample) {
+    if @stations[detector].aborts_in_a_row < max_aborts { return }
+
+    aborted = @jobs[sample].progress.next_count()
+    if aborted.subject is :sample { @jobs[sample].used_turns.push(detector) }
+    @stations[detector].rest_or_retire(@max_rests)
+  }
 
   @stations[detector].sample = none
   @jobs[sample].place = if @jobs[sample].progress.verdict() is none { :queued } else { :done }

@@ -44,7 +44,19 @@ test "nothing is counted until every detector is cleared or out of service" {
   expect schedule.ask(0) == "background a" and schedule.ask(1) == "retire"
 }
 
-test "a sample moves on after three aborts in a row, and is left when every detector has failed" {
+fn Schedule.give_up(edit self, detector: Size, expected: Str) {
+  for _ in 0..3 { @fail_count(detector, expected) }
+  expect @ask(detector) == "rest"
+}
+
+// Records the background that begins a turn, and fails the sample's counts.
+fn Schedule.use_turn(edit self, detector: Size, sample_name: Str) {
+  expect @ask(detector) == "background {sample_name}"
+  @record(detector, faint)
+  @give_up(detector, "sample {sample_name}")
+}
+
+test "a sample moves on after three aborts in a row, and is left after two turns on each detector" {
   var schedule = cleared(["a"])
   for _ in 0..2 { schedule.fail_count(0, "background a") }
   expect schedule.ask(0) == "background a"
@@ -55,9 +67,45 @@ test "a sample moves on after three aborts in a row, and is left when every dete
     schedule.fail_count(0, "sample a")
   }
 
-  for _ in 0..3 { schedule.fail_count(1, "background a") }
+  expect schedule.ask(0) == "rest"
+  for detector in [1, 0, 1] { schedule.use_turn(detector, "a") }
   expect schedule.ask(0) == "finish" and schedule.ask(1) == "finish"
-  expect schedule.jobs[0].progress.spent_seconds == 10
+  expect schedule.jobs[0].progress.spent_seconds == 10 + 5 + 2 + 1
+}
+
+test "aborted backgrounds use no turn, and a detector that's out of rests holds no sample back" {
+  var schedule = cleared(["a", "b"])
+  for _ in 0..30 { schedule.give_up(0, "background a") }
+  for _ in 0..3 { schedule.fail_count(0, "background a") }
+  expect schedule.ask(0) == "retire" and schedule.ask(1) == "background a"
+}
+
+test "a recorded count gives a detector its rests back, and gives the others none" {
+  var schedule = cleared(["a", "b"])
+  for detector in 0..2 {
+    for _ in 0..30 { schedule.give_up(detector, "background a") }
+  }
+
+  schedule.use_turn(0, "a")
+  for _ in 0..3 { schedule.fail_count(1, "background a") }
+  expect schedule.ask(1) == "retire"
+}
+
+test "samples that have used no turn on a detector go before those that have used one" {
+  var schedule = cleared(["a", "b", "c"])
+  for name in ["a", "b", "c", "a", "b", "c"] { schedule.use_turn(0, name) }
+  expect schedule.ask(0) == "finish" and schedule.ask(1) == "background a"
+}
+
+test "a third abort after a stop brings no rest, and puts no detector out of service" {
+  var schedule = cleared(["a"])
+  for _ in 0..each(0, 30) { schedule.give_up(0, "background a") }
+  for _ in 0..2 { schedule.fail_count(0, "background a") }
+  expect schedule.ask(0) == "background a"
+  schedule.stop()
+  schedule.abort(0)
+  schedule.confirm_cleared(0)
+  expect schedule.ask(0) == "finish"
 }
 
 test "a sample stays in a detector that can't be cleared, through its rests and after them" {

@@ -8,7 +8,7 @@ pub data Reading { live_time: Duration, counts: Int } where live_time > 0s and c
 // The sum of several counts. `seconds` is their preset time, which includes dead time.
 pub data Total { seconds: Int = 0, live_time: Duration = 0s, counts: i128 = 0 }
 
-// All that one detector has recorded for one sample.
+// All that one detector has recorded for one sample, in one turn.
 pub data Tally { detector: Size, sample: Total = Total {}, background: Total = Total {} }
 
 // Both are in counts per second. The uncertainty is one standard deviation.
@@ -36,7 +36,7 @@ fn Total.rate(self) -> F64 { F64(@counts) / @live_time.float_seconds() }
 
 pub fn Total.rate_variance(self) -> F64 { @count_variance() / @live_time.float_seconds().powi(2) }
 
-// Returns none if no detector has counted both the sample and its background.
+// Returns none if no turn has counted both the sample and its background.
 pub fn estimate(tallies: [Tally]) -> Estimate? {
   claim (result is not none)
     == tallies.any(tally => tally.sample.live_time != 0s and tally.background.live_time != 0s)
@@ -45,7 +45,7 @@ pub fn estimate(tallies: [Tally]) -> Estimate? {
   if usable.is_empty() { none } else { average(usable) }
 }
 
-// Each detector's own background is subtracted from its own sample counts. Their net rates are then
+// Each turn's own background is subtracted from its own sample counts. Their net rates are then
 // averaged by the sample's live time.
 fn average(usable: [Tally]) -> Estimate {
   live_seconds = usable.sum(tally => tally.sample.live_time.float_seconds())

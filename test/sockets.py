@@ -8,7 +8,7 @@ import subprocess
 import threading
 from contextlib import suppress
 
-TIME_LIMIT = 60
+TIME_LIMIT = 120
 
 
 class Detector:
@@ -49,14 +49,14 @@ class Detector:
         return f"{number} DONE {int(seconds) * 0.9:.1f} {int(seconds) * rate * 9 // 10}\n"
 
 
-def start(detectors, sample_count, log, stdout=subprocess.PIPE, stderr=subprocess.PIPE):
+def start(detectors, sample_count, log, options=(), stdout=subprocess.PIPE, stderr=subprocess.PIPE):
     with open("samples.csv", "w") as file:
         file.write("name,target_percent,cap_seconds\n")
         file.writelines(f"vial {n},1,3600\n" for n in range(sample_count))
     with open("detectors.csv", "w") as file:
         file.write("name,background_cps,address\n")
         file.writelines(f"D{n},10,127.0.0.1:{each.port}\n" for n, each in enumerate(detectors))
-    command = [os.environ["PROGRAM"], "samples.csv", "detectors.csv", "--log", log]
+    command = [os.environ["PROGRAM"], "samples.csv", "detectors.csv", "--log", log, *options]
     return subprocess.Popen(command, stdout=stdout, stderr=stderr, text=True)
 
 
@@ -67,11 +67,13 @@ def finish(process):
         process.kill()
 
 
-def test_a_detector_that_dies_in_every_reply():
+def test_a_detector_that_dies_in_every_reply(may_rest):
     broken = Detector(dies=True)
-    process = start([broken, Detector(waits_for=broken), Detector(waits_for=broken)], 48, "a.csv")
+    detectors = [broken, Detector(waits_for=broken), Detector(waits_for=broken)]
+    process = start(detectors, 48, "a.csv", [] if may_rest else ["--rests", "0"])
     report = finish(process)
-    assert process.returncode == 0, report
+    assert process.returncode == (0 if may_rest else 1), report
+    assert ("Out of service: D0\n" in report) != may_rest, report
 
     results = [line.split() for line in report.splitlines() if line.startswith("vial")]
     assert len(results) == 48, report
@@ -105,6 +107,7 @@ def test_a_log_that_is_also_the_output():
         assert process.returncode == 2 and not detector.commands, (stream, process.returncode)
 
 
-test_a_detector_that_dies_in_every_reply()
-test_a_signal_in_the_middle_of_a_count()
-test_a_log_that_is_also_the_output()
+if __name__ == "__main__":
+    test_a_detector_that_dies_in_every_reply(may_rest=False)  # slow/rest.py lets it rest.
+    test_a_signal_in_the_middle_of_a_count()
+    test_a_log_that_is_also_the_output()
