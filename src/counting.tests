@@ -3,6 +3,7 @@
 import sim
 import ./inputs { Name, Sample }
 import ./report
+import ./schedule { default_max_rests }
 import ./statistics { Subject }
 
 table Vial | net_rate: Int | cap_seconds: Int {
@@ -21,6 +22,7 @@ shared port Bench = FakeBench { begin, end, empty, next_mishap, is_sound, books 
 
 data FakeBench {
   mishaps: List<Mishap> = [],
+  repeated: List<Mishap> = [],  // These follow `mishaps`, over and over.
   chambers: List<Chamber> = List.filled(3, Chamber {}),
   mishap_count: Int = 0,
   begun: Int = 0,
@@ -45,6 +47,7 @@ fn FakeBench.end(edit self, delivered: Delivered) {
 fn FakeBench.empty(edit self, detector: Size) { @chambers[detector] = Chamber {} }
 
 fn FakeBench.next_mishap(edit self, is_injected: Bool) -> Mishap {
+  if @mishaps.is_empty() { @mishaps = @repeated }
   mishap: Mishap = if is_injected { :breaks_off } else { @mishaps.pop() else :nothing }
   if mishap is not :nothing { @mishap_count += 1 }
   mishap
@@ -114,11 +117,12 @@ fn count_vials(
   detector_count: Size,
   outage: Outage? = none,
   time_to_log: Duration = 0s,
+  max_rests: Int = default_max_rests,
 ) -> Schedule {
   samples =
     Vial.all.map(it => Sample { name: it.name, target_percent: 5.0, cap_seconds: it.cap_seconds })
   detectors = List.filled_by(detector_count, at => (Name("D{at}"), F64(at + 1)))
-  var schedule = Schedule(samples, detectors, 60)
+  var schedule = Schedule(samples, detectors, 60, max_rests)
   always(
     () => Bench.is_sound(),
     () => run(
@@ -254,6 +258,46 @@ test "an outage of under half an hour costs no sample its result, and no detecto
   expect_books_balance(schedule)
   expect schedule.jobs.all(job => job.place is :done)
   expect schedule.stations.all(station => station.activity is :ready)
+}
+
+test "the longest outage that has to be ridden out is, whichever count it meets"
+    with Bench = FakeBench {} {
+  from = Clock.monotonic() + each(1s, 31s, 62s)
+  outage = Outage { from, length: 30m - 1ms, spoils_clearing: each(false, true) }
+  schedule = count_vials(each(1, 3), outage)
+  expect report.is_all_well(schedule)
+}
+
+type FewRests = Int where 0 <= it <= 4
+
+test "a run ends by itself, even if the failures never do" (
+  mishaps: List<Mishap>,
+  repeated: List<Mishap>,
+  max_rests: FewRests,
+  detector_count: DetectorCount,
+) with Bench = FakeBench { mishaps, repeated } {
+  schedule = tasks.cancel_when(
+    () => count_vials(detector_count, max_rests: max_rests),
+    () => sim.sleep(1000h),
+  )
+  expect not schedule.is_stopping
+  expect_books_balance(schedule)
+  expect_nothing_neglected(schedule)
+}
+
+test "an outage that never ends puts every detector out of service after its 30 rests"
+    with Bench = FakeBench {} {
+  from = Clock.monotonic() + 31s
+  outage = Outage {
+    from,
+    length: 1000h,
+    spoils_clearing: each(false, true),
+    hangs: each(false, true),
+  }
+
+  schedule = count_vials(3, outage)
+  expect schedule.stations.all(it => it.activity is :out_of_service and it.rests_in_a_row == 30)
+  expect_books_balance(schedule)
 }
 
 type StopSecond = Int where 0 <= it <= 200

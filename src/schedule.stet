@@ -97,6 +97,21 @@ pub type Schedule {
     }
   }
 
+  // A detector can't fail forever. Every third abort and every failed clearing costs it a rest, and
+  // only a recorded count, which uses some of a cap, gives its rests back.
+  claim every station in @stations {
+    0 <= station.rests_in_a_row <= @max_rests
+      and if station.sample is not none and station.activity is :ready | :counting {
+        station.aborts_in_a_row < 3
+      }
+  }
+
+  claim every method except [record, confirm_cleared, fail_clearing] {
+    every detector, station in @stations {
+      station.rests_in_a_row == (old @stations)[detector].rests_in_a_row
+    }
+  }
+
   claim every method {
     @jobs.size == (old @jobs).size and @stations.size == (old @stations).size
   }
@@ -495,9 +510,10 @@ pub fn Schedule.confirm_cleared(edit self, detector: Size) {
   // It speaks for no other detector.
   claim keeps_other_stations(old self, self, detector)
 
+  needs_more = @stations[detector].sample is some(held) and @needs_counting(held)
   @stations[detector].activity = :ready
   sample = @stations[detector].sample else return
-  if @needs_counting(sample) {
+  if needs_more {
     if @stations[detector].aborts_in_a_row < max_aborts { return }
 
     aborted = @jobs[sample].progress.next_count()
