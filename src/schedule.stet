@@ -112,6 +112,13 @@ pub type Schedule {
     }
   }
 
+  // Nothing else makes a rest due, so each one is counted.
+  claim every method except [confirm_cleared, fail_clearing] {
+    every detector, station in @stations {
+      if station.is_due_a_rest { (old @stations)[detector].is_due_a_rest }
+    }
+  }
+
   claim every method {
     @jobs.size == (old @jobs).size and @stations.size == (old @stations).size
   }
@@ -252,10 +259,14 @@ pub fn Schedule.new(
     identical(job.progress.sample, samples[sample])
       and job.progress.slice_seconds == slice_seconds
       and job.progress.tallies.is_empty()
+      and job.used_turns.is_empty()
   }
 
   claim every station in result.stations {
-    station.activity is :unchecked and station.sample is none and station.rests_in_a_row == 0
+    station.activity is :unchecked
+      and station.sample is none
+      and station.rests_in_a_row == 0
+      and not station.is_due_a_rest
   }
 
   claim result.started == 0 and result.recorded == 0 and not result.is_stopping
