@@ -1,15 +1,7 @@
 # Notes
 
 ## Open questions about the spec
-- **How are the detectors reached?** The spec names no instrument. The program speaks a small line protocol of its own over TCP, so a real counter needs an adapter.
-- **Does a time cap include the sample's background counts?** It does here. It covers the preset seconds of every recorded count. Aborted counts use none of it. But a background that a failing detector recorded does, even if that detector never counted the sample, so a sample with a very short cap can use it up with no rate.
-- **Are the detectors equally efficient?** The spec gives no efficiencies, so a sample that a failure moves to another detector keeps its counts, and its net rates are averaged. If the detectors differ, that average is wrong. It's weighted by the sample's live time, so counts from a much noisier detector can keep a sample from a target that it would reach on the quiet one alone. Weighting by variance would avoid that, but is biased at low counts.
-- **What are the listed background rates for?** They only steer the split. What's subtracted from a sample is always the background that was measured for it, on the same detector.
-- **At what confidence is the target?** One standard deviation, from counting statistics alone.
-- **Should a first slice be shorter?** It's split evenly, as the sample's rate isn't known yet. So a sample whose cap is only a slice or two may hit it, where the best ratio would have reached the target. A smaller `--slice` avoids that.
-- **Should a run go on without a detector that can't be cleared at the start?** It does. If a killed run left a sample in that one, the others are still asked to load it, and it's up to the changer to refuse. Refusing the run would be safe, but one dead detector would then hold up the rest.
-- **Can a detector say who it is?** Not in this protocol. So one that's listed under two different IP addresses, or is used by two runs at once, can be given two counts.
-- **Is one log kept for many nights?** Each row rewrites the whole file while the detectors wait, which takes about 3 ms at 1 MB and 0.3 s at 150 MB. Appending would stay quick, but a power cut could leave half a row.
+None. The owner has settled these as built: the protocol and its lack of a detector's identity, what a cap covers, equal efficiencies and the averaging, the listed backgrounds, the target's confidence, the even first slice, going on without a detector that can't be cleared at the start, and rewriting the log. README.md gives the limits that follow.
 
 ## Rules that must always hold
 1. Every count that was started is recorded with its live time and total counts, or aborted and discarded. Nothing is half-recorded.
@@ -25,6 +17,7 @@
 ## Other rules
 - A detector takes the first queued sample, in the list's order, that has used no turn on it, or else the first that has used one. Unless that detector fails, the sample stays there until it's done.
 - A slice counts the background first. The first slice of a turn is split evenly. Later ones bring its totals toward the best ratio, so one side may get a whole slice.
+- A cap covers the preset seconds of every recorded count, including a failed detector's background. Aborted counts use none of it.
 - In the split, the listed background rate weighs as much as ten minutes of measurement, and dead time is allowed for.
 - The target is tested after every count. A net rate of zero or less never reaches it. A total of zero counts is taken to be as uncertain as one count.
 - A sample's turn on a detector always begins with a background count, even with only one second of its cap left.
@@ -34,7 +27,7 @@
 - An empty list is refused, and so is a name or an address that's listed twice, whatever its case. A real run also looks up each address once, at the start, and is refused if two lead to the same IP address and port. A name that can't be looked up then isn't compared.
 - No sample is started until every detector has been cleared, or has been put out of service.
 - A count is aborted if the detector reports a fault, hangs up, sends a bad reply, reports no live time or more than the preset, or is two minutes late. After a pause of ten seconds the detector is cleared, and the count is made again. So a fault that passes within twenty seconds costs no sample its turn.
-- After three aborts in a row, the detector is cleared, its sample goes back in the queue, and it rests. It does so even if there's nothing left for it to take, so a run can end up to a minute after its last count.
+- After three aborts in a row, the detector is cleared, its sample goes back in the queue, and it rests. It does so even if there's nothing left for it to take, and the end of the run waits for that rest.
 - A sample may use two turns on each detector. A turn is used if it ends in three aborted sample counts, but not if it ends in three aborted backgrounds. A sample with no turn left on any working detector is reported as unfinished.
 - Coming back to a detector is like any move: a new slice, split evenly, with its own background. The report's Detector column names a detector once.
 - A detector gets three attempts at clearing, ten seconds apart and of up to two minutes each. If they all fail, it rests, keeps its sample, and then makes three more. At the start of a run it goes out of service instead.
