@@ -286,6 +286,10 @@ pub fn Schedule.stop(edit self) {
   @is_stopping = true
 }
 
+fn Job.is_open_to(self, detector: Size) -> Bool {
+  @place is :queued and @turns_used_on(detector) < max_turns
+}
+
 fn Station.may_return_a_sample(self) -> Bool {
   @sample is not none and @activity is not :out_of_service
 }
@@ -300,14 +304,12 @@ fn Station.rest_or_retire(edit self, max_rests: RestCount) {
   }
 }
 
-// Returns the first queued sample of those that have used the fewest turns on this detector.
+// Returns the first queued sample that has used no turn on this detector, or else the first that
+// has a turn left.
 fn Schedule.next_in_queue(self, detector: Size) -> Size? {
-  for used in 0..max_turns {
-    found = @jobs.find_where(job => job.place is :queued and job.turns_used_on(detector) == used)
-    if found is not none { return found }
-  }
-
-  none
+  first = try @jobs.find_where(job => job.is_open_to(detector))
+  if @jobs[first].turns_used_on(detector) == 0 { return first }
+  @jobs.find_where(job => job.place is :queued and job.turns_used_on(detector) == 0) else first
 }
 
 fn Schedule.take_from_queue(edit self, detector: Size) -> Size? {
