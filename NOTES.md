@@ -9,10 +9,13 @@ None. The owner has settled these as built: the protocol and its lack of a detec
 3. A sample is on at most one detector.
 4. A slice's sample and background seconds are never negative, and add up exactly to the slice.
 5. A sample's recorded counts never run past its time cap.
-6. A sample is counted until it reaches its target or its cap, and no further, unless the run is stopped or no detector can count it. The report says which.
+6. A sample is counted until it reaches its target or its cap, or is found below its limit, and no further, unless the run is stopped or no detector can count it. The report says which.
 7. Exit code 0 means that every sample has a net rate.
-8. With the default rests, once counting has begun, a single outage that fails every count for under half an hour puts no detector out of service, and leaves no sample short of both its target and its cap.
+8. With the default rests, once counting has begun, a single outage that fails every count for under half an hour puts no detector out of service, and leaves no sample short of its target, its cap and a result of "below limit".
 9. A run ends by itself, whatever fails.
+10. A sample is "below limit" only if it isn't detected and its detection limit is at most its `limit_cps`. It gets no further count.
+11. A detector that counts nothing, and whose listed background is above 0, never passes a sample as "below limit".
+12. Without `--limits`, `limit_cps` is ignored, and none of the rules under "With `--limits`" changes any answer.
 
 ## Other rules
 - A detector takes the first queued sample, in the list's order, that has used no turn on it, or else the first that has used one. Unless that detector fails, the sample stays there until it's done.
@@ -37,3 +40,13 @@ None. The owner has settled these as built: the protocol and its lack of a detec
 - SIGTERM and SIGHUP stop a run as Ctrl-C does. No count or rest is started after that, and a rest is cut short. Each detector that isn't known to be empty then gets one attempt at clearing, which may be one that's under way, and the program ends by the signal. A second Ctrl-C ends it at once.
 - An existing log is added to, by replacing the whole file for each row, so that it never holds half of one. If a row can't be saved, counting goes on. A log can't be one of the lists or the file that the report or the warnings go to, or be used with `--simulate`.
 - A run can't be resumed. After a crash, the log has the counts that had ended.
+
+## With `--limits`
+- The figures use only the turns that make up the net rate. S is their sample live seconds, and R is S over their background live seconds. For each turn, n is its background counts, and r is its sample live time over its background live time. V is the sum of (n + 0.4) r (1 + r).
+- The decision level is (0.4 (R − 1) + 0.677 (R + 1) + 1.645 √V) / S, and the detection limit is (2.71 (R + 1) + 3.29 √V) / S. A sample is detected if its net rate is above its decision level. Every comparison uses unrounded values.
+- Such a turn is low while its n is under a tenth of what its own detector's listed rate predicts for its background live time.
+- A `limit_cps` is blank, for none, or a finite number above 0. Anything else is refused.
+- A sample with a limit is judged after the first recorded count that leaves its detection limit at most `limit_cps`, and none of its turns low. If it isn't detected, it's "below limit" and finished, even if that count used up its cap. If it is, it goes on to its target or its cap, and is never judged again, on any detector.
+- With or without a limit, a sample reaches its target only when it's also detected.
+- The report's decision level, detection limit and Detected use all of the sample's counting so far. Detected is "?" if a turn is low and that turn's prediction is 10 counts or more.
+- "Limit not met" lists the samples that hit their caps with "no", and a detection limit above their `limit_cps`. "Background too low" lists those with "?", finished or not, and makes the exit code 1.
