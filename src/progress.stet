@@ -13,7 +13,6 @@ pub type Progress {
   pub readonly tallies: List<Tally> = [],  // The last is for the detector that has the sample now.
   pub readonly spent_seconds: Int = 0,
   pub readonly slice_seconds: CountingTime,
-  listed_rate: F64 = 0.0,
   rest_of_slice: Split = Split { sample: 0, background: 0 },
 }
   // The recorded counts never run past the cap, and nor will those that are planned.
@@ -43,7 +42,7 @@ pub type Progress {
 pub spec fn Progress.is_at_start_of_slice(self) -> Bool {
   length = min(@slice_seconds, @sample.cap_seconds - @spent_seconds)
   @tallies.last() is some(tally)
-    and @rest_of_slice == slices.split(length, tally, @listed_rate)
+    and @rest_of_slice == slices.split(length, tally)
     and @rest_of_slice.sample + @rest_of_slice.background == length
 }
 
@@ -76,15 +75,14 @@ pub fn Progress.is_unfinished(self) -> Bool { @verdict() is none | some(:no_rate
 // Starts a turn with a new slice. The background is measured afresh, even on a detector that has
 // had the sample before.
 pub fn Progress.move_to(edit self, detector: Size, listed_rate: F64) {
-  claim @tallies == old @tallies + [Tally { detector }]
-  claim identical(@listed_rate, listed_rate) and @is_at_start_of_slice()
+  claim identical(@tallies, old @tallies + [Tally { detector, listed_rate }])
+  claim @is_at_start_of_slice()
   claim @verdict() == (old self).verdict()
   claim if @spent_seconds < @sample.cap_seconds { @next_count().subject is :background }
 
-  tally = Tally { detector }
+  tally = Tally { detector, listed_rate }
   slice = min(@slice_seconds, @sample.cap_seconds - @spent_seconds)
-  @rest_of_slice = slices.split(slice, tally, listed_rate)
-  @listed_rate = listed_rate
+  @rest_of_slice = slices.split(slice, tally)
   @tallies.push(tally)
 }
 
@@ -119,13 +117,14 @@ pub spec fn gains(before: Tally, after: Tally, count: Count, reading: Reading) -
     and counted_after.counts == counted.counts + reading.counts
     and other_after == other
     and after.detector == before.detector
+    and identical(after.listed_rate, before.listed_rate)
 }
 
 // Records the reading of `next_count`.
 pub fn Progress.record(edit self, reading: Reading) {
   require not @tallies.is_empty() and @spent_seconds < @sample.cap_seconds
   spec last = (old @tallies).size - 1
-  claim @tallies.size == last + 1 and @tallies[..last] == (old @tallies)[..last]
+  claim @tallies.size == last + 1 and identical(@tallies[..last], (old @tallies)[..last])
   claim gains((old @tallies)[last], @tallies[last], (old self).next_count(), reading)
 
   // The sample's share follows the background's, and the next slice begins once both are counted.
@@ -135,8 +134,6 @@ pub fn Progress.record(edit self, reading: Reading) {
   } else {
     @is_at_start_of_slice()
   }
-
-  claim identical(@listed_rate, old @listed_rate)
 
   count = @next_count()
   edit tally = @tallies[@tallies.size - 1]
@@ -154,6 +151,6 @@ pub fn Progress.record(edit self, reading: Reading) {
   @spent_seconds += count.seconds
   if @rest_of_slice.sample == 0 {
     slice = min(@slice_seconds, @sample.cap_seconds - @spent_seconds)
-    @rest_of_slice = slices.split(slice, tally, @listed_rate)
+    @rest_of_slice = slices.split(slice, tally)
   }
 }

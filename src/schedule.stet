@@ -142,7 +142,7 @@ pub type Schedule {
   // Only `record` changes what's recorded.
   claim every method except [record] {
     @recorded == old @recorded
-      and every sample, job in @jobs { keeps_totals((old @jobs)[sample], job) }
+      and every sample, job in @jobs { keeps_totals((old @jobs)[sample], job, @stations) }
   }
 
   // A sample's result is final once it has reached its target or its cap.
@@ -215,9 +215,13 @@ pub spec fn rests_or_retires(before: Station, after: Station, max_rests: Int) ->
 }
 
 // Whether its progress is unchanged, but for an empty tally if a detector took it from the queue.
-pub spec fn keeps_totals(before: Job, after: Job) -> Bool {
+pub spec fn keeps_totals(before: Job, after: Job, stations: [Station]) -> Bool {
   if before.place is :queued and after.place is :on_detector(detector) {
-    after.progress.tallies == before.progress.tallies + [Tally { detector }]
+    stations.get(detector) is some(station)
+      and identical(
+        after.progress.tallies,
+        before.progress.tallies + [Tally { detector, listed_rate: station.listed_rate }],
+      )
       and after.progress.is_at_start_of_slice()
   } else {
     identical(after.progress, before.progress)
@@ -450,7 +454,7 @@ pub fn Schedule.record(edit self, detector: Size, reading: Reading) {
     if (old @stations)[detector].sample is some(own) and own == sample {
       last = earlier.tallies.size - 1
       job.progress.tallies.size == last + 1
-        and job.progress.tallies[..last] == earlier.tallies[..last]
+        and identical(job.progress.tallies[..last], earlier.tallies[..last])
         and gains(earlier.tallies[last], job.progress.tallies[last], earlier.next_count(), reading)
     } else {
       identical(job.progress, earlier)

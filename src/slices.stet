@@ -15,9 +15,9 @@ fn dead_time_factor(total: Total) -> F64 { F64(total.seconds) / total.live_time.
 // The net rate's variance is gross/t_sample + background/t_background. For a given total time,
 // that's least when t_sample : t_background = √gross : √background. Dead time raises a count's
 // variance just as a higher rate would.
-fn best_sample_fraction(tally: Tally, listed_rate: F64) -> F64 {
+fn best_sample_fraction(tally: Tally) -> F64 {
   gross_rate = tally.sample.count_variance() / tally.sample.live_time.float_seconds()
-  background_rate = (tally.background.count_variance() + listed_rate * listed_rate_seconds)
+  background_rate = (tally.background.count_variance() + tally.listed_rate * listed_rate_seconds)
     / (tally.background.live_time.float_seconds() + listed_rate_seconds)
   sample_weight = (gross_rate * dead_time_factor(tally.sample)).sqrt()
   background_weight = (background_rate * dead_time_factor(tally.background)).sqrt()
@@ -26,7 +26,7 @@ fn best_sample_fraction(tally: Tally, listed_rate: F64) -> F64 {
 
 // Aims the totals at the best ratio, rather than the slice alone, so that later slices make up for
 // earlier ones that were split on less evidence.
-fn sample_share(slice: Seconds, tally: Tally, listed_rate: F64) -> Int {
+fn sample_share(slice: Seconds, tally: Tally) -> Int {
   claim 0 <= result <= slice
 
   // A lone second goes to the background, since a sample count is no use without one.
@@ -34,7 +34,7 @@ fn sample_share(slice: Seconds, tally: Tally, listed_rate: F64) -> Int {
   if tally.sample.is_empty() or tally.background.is_empty() { return slice - slice / 2 }
 
   total_after = F64(tally.sample.seconds) + F64(tally.background.seconds) + F64(slice)
-  shortfall = total_after * best_sample_fraction(tally, listed_rate) - F64(tally.sample.seconds)
+  shortfall = total_after * best_sample_fraction(tally) - F64(tally.sample.seconds)
 
   // If one side is far behind, it gets the whole slice.
   shortfall.round().to_int_clamped(0, slice)
@@ -42,10 +42,10 @@ fn sample_share(slice: Seconds, tally: Tally, listed_rate: F64) -> Int {
 
 // Splits the next slice on a detector that has recorded `tally`. Until both rates have been
 // measured, the split is even.
-pub fn split(slice: Seconds, tally: Tally, listed_rate: F64) -> Split {
+pub fn split(slice: Seconds, tally: Tally) -> Split {
   claim result.sample >= 0 and result.background >= 0
   claim result.sample + result.background == slice
 
-  sample = sample_share(slice, tally, listed_rate)
+  sample = sample_share(slice, tally)
   Split { sample, background: slice - sample }
 }

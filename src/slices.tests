@@ -2,28 +2,30 @@ fn total(seconds: Int, rate: Int) -> Total {
   Total { seconds, live_time: 1s * seconds, counts: seconds * rate }
 }
 
-fn tally(sample: Total, background: Total) -> Tally { Tally { detector: 0, sample, background } }
+fn tally(sample: Total, background: Total, listed_rate: F64) -> Tally {
+  Tally { detector: 0, listed_rate, sample, background }
+}
 
 test "the first slice is split evenly" {
-  expect split(60, Tally { detector: 0 }, 1.0) == Split { sample: 30, background: 30 }
-  expect split(3, Tally { detector: 0 }, 1.0) == Split { sample: 2, background: 1 }
+  expect split(60, Tally { detector: 0, listed_rate: 1.0 }) == Split { sample: 30, background: 30 }
+  expect split(3, Tally { detector: 0, listed_rate: 1.0 }) == Split { sample: 2, background: 1 }
 }
 
 test "nine times the background rate gets three times the time" {
-  expect split(60, tally(total(300, 9), total(100, 1)), 1.0) == Split { sample: 45, background: 15 }
+  expect split(60, tally(total(300, 9), total(100, 1), 1.0)) == Split { sample: 45, background: 15 }
 }
 
 test "a side that's far behind gets the whole slice" {
-  expect split(60, tally(total(30, 900), total(30, 1)), 1.0) == Split { sample: 60, background: 0 }
-  expect split(60, tally(total(900, 1), total(30, 1)), 1.0) == Split { sample: 0, background: 60 }
+  expect split(60, tally(total(30, 900), total(30, 1), 1.0)) == Split { sample: 60, background: 0 }
+  expect split(60, tally(total(900, 1), total(30, 1), 1.0)) == Split { sample: 0, background: 60 }
 }
 
 test "the listed rate steers the first slices, and a long measurement outweighs it" {
-  early = tally(total(30, 9), total(30, 1))
-  expect split(60, early, 9.0).sample == 31 and split(60, early, 1.0).sample == 60
+  expect split(60, tally(total(30, 9), total(30, 1), 9.0)).sample == 31
+  expect split(60, tally(total(30, 9), total(30, 1), 1.0)).sample == 60
 
-  late = tally(total(3_000_000, 9), total(1_000_000, 1))
-  expect split(4_000_000, late, 9.0).sample / 10_000 == 299
+  late = tally(total(3_000_000, 9), total(1_000_000, 1), 9.0)
+  expect split(4_000_000, late).sample / 10_000 == 299
 }
 
 type SmallRate = Int where 1 <= it <= 500
@@ -46,7 +48,7 @@ test "no other split leaves a smaller variance" (
     counts: gross * live_seconds,
   }
 
-  so_far = tally(counted, total(100 * background_seconds, background))
+  so_far = tally(counted, total(100 * background_seconds, background), F64(background))
   variances = List.filled_by(slice + 1, share => {
     sample_live = F64(100 * sample_seconds + share) * F64(live_percent) / 100.0
     F64(gross) / sample_live + F64(background) / F64(100 * background_seconds + slice - share)
@@ -54,5 +56,5 @@ test "no other split leaves a smaller variance" (
 
   // Rounding to whole seconds may pick the best split's neighbor.
   best = variances.find_min_by(variance => variance) else panic("there's a split")
-  expect (split(slice, so_far, F64(background)).sample - best).abs() <= 1
+  expect (split(slice, so_far).sample - best).abs() <= 1
 }

@@ -9,7 +9,12 @@ pub data Reading { live_time: Duration, counts: Int } where live_time > 0s and c
 pub data Total { seconds: Int = 0, live_time: Duration = 0s, counts: i128 = 0 }
 
 // All that one detector has recorded for one sample, in one turn.
-pub data Tally { detector: Size, sample: Total = Total {}, background: Total = Total {} }
+pub data Tally {
+  detector: Size,
+  listed_rate: F64,  // That detector's usual background, from the list.
+  sample: Total = Total {},
+  background: Total = Total {},
+}
 
 // Both are in counts per second. The uncertainty is one standard deviation.
 pub data Estimate { net_rate: F64, uncertainty: F64 }

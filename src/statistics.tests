@@ -1,6 +1,8 @@
 fn total(seconds: Int, counts: Int) -> Total { Total { seconds, live_time: 1s * seconds, counts } }
 
-fn tally(sample: Total, background: Total) -> Tally { Tally { detector: 0, sample, background } }
+fn tally(sample: Total, background: Total) -> Tally {
+  Tally { detector: 0, listed_rate: 1.0, sample, background }
+}
 
 fn shown(tallies: [Tally]) -> Text {
   found = estimate(tallies) else return "none"
