@@ -41,12 +41,17 @@ fn Total.rate(self) -> F64 { F64(@counts) / @live_time.float_seconds() }
 
 pub fn Total.rate_variance(self) -> F64 { @count_variance() / @live_time.float_seconds().powi(2) }
 
+// The turns that make up the net rate.
+pub fn usable_turns(tallies: [Tally]) -> List<Tally> {
+  tallies.filter(tally => not tally.sample.is_empty() and not tally.background.is_empty())
+}
+
 // Returns none if no turn has counted both the sample and its background.
 pub fn estimate(tallies: [Tally]) -> Estimate? {
   claim (result is not none)
     == tallies.any(tally => tally.sample.live_time != 0s and tally.background.live_time != 0s)
 
-  usable = tallies.filter(tally => not tally.sample.is_empty() and not tally.background.is_empty())
+  usable = usable_turns(tallies)
   if usable.is_empty() { none } else { average(usable) }
 }
 
