@@ -35,6 +35,7 @@ data Options {
   detectors: cli.File,  // a CSV file with name, background_cps and address
   slice: CountingTime = 60,  // the seconds in a slice, which a sample shares with its background
   rests: RestCount = default_max_rests,  // the most rests in a row for a failing detector
+  limits: Bool,  // say what was detected, and what could have been
   simulate: Bool,  // rehearse on simulated detectors, with each sample's expected_cps
   log: cli.File?,  // add a row to this CSV file as each count ends
 } where not simulate or log is none, "--log is only for real counts, and not for --simulate"
@@ -131,14 +132,17 @@ fn measure(edit schedule: Schedule, detectors: [Detector], log: Path?) -> Bool {
 }
 
 fn run(options: Options) -> u8 {
-  claim before Schedule.new(_, _, slice_seconds, max_rests) {
-    slice_seconds == options.slice and max_rests == options.rests
+  claim before Schedule.new(_, _, slice_seconds, max_rests, uses_limits) {
+    slice_seconds == options.slice and max_rests == options.rests and uses_limits == options.limits
   }
 
-  // A script can take the exit code 0 to mean that every sample was finished, and has a net rate.
+  // A script can take the exit code 0 to mean that every sample was finished, and has a net rate
+  // whose background isn't in doubt.
   claim if succeeds and result == 0 {
     last report.is_all_well(final) returned true and every job in final.jobs {
-      job.progress.verdict() is not none and job.progress.estimate() is not none
+      job.progress.verdict() is not none
+        and job.progress.estimate() is not none
+        and not job.progress.is_in_doubt()
     }
   }
 
@@ -149,6 +153,7 @@ fn run(options: Options) -> u8 {
     detectors.map(it => (it.name, it.background_cps)),
     options.slice,
     options.rests,
+    options.limits,
   )
   var heading = "", is_log_whole = true
   if options.simulate {

@@ -363,6 +363,33 @@ test "--rests makes no difference to a run with no failures" with scenarios {
   })
 }
 
+test "--limits adds its columns, even to a list with no limit_cps" with scenarios {
+  with_lab(() => {
+    expect rehearse_blanks("Blank,5,20,0\n", "--limits --slice 10") == CommandResult {
+      stdout: """
+        SIMULATED: these are not measurements.
+
+        Sample  Net cps  ± cps  ± %  Target %  Decision level  Detection limit  Detected  Sample live s  Background live s  Detector  Result
+        Blank      0.00   0.21    -         5            0.47              1.2        no           15.0                5.0  A         hit cap
+
+        Hit the time cap: Blank
+        Counts: 3 started, 3 recorded, 0 aborted
+
+        """,
+    }
+  })
+}
+
+test "a background that's too low makes the exit code 1, but only with --limits" with scenarios {
+  with_lab(() => {
+    write_file("detectors.csv", "{detector_header}A,1,127.0.0.1:7001\nB,41,127.0.0.1:7002\n")
+    result = count("--limits")
+    expect result.stdout.contains("\nHit the time cap: blank\nBackground too low: blank\nCounts: ")
+    expect result.exit_code == 1 and result.stderr == ""
+    expect count().exit_code == 0
+  })
+}
+
 test "a detector that's switched off or unknown leaves the samples to the others" with scenarios {
   address = each("127.0.0.1:7999", "unknown.invalid:7999")
   with_lab(() => {

@@ -1,4 +1,5 @@
 // One sample's counting: what has been recorded, which count comes next, and when to stop.
+import ./detection { Detection }
 import ./inputs { CountingTime, Sample }
 import ./slices { Split }
 import ./statistics { Estimate, Reading, Subject, Tally }
@@ -13,6 +14,7 @@ pub type Progress {
   pub readonly tallies: List<Tally> = [],  // The last is for the detector that has the sample now.
   pub readonly spent_seconds: Int = 0,
   pub readonly slice_seconds: CountingTime,
+  pub readonly uses_limits: Bool,
   rest_of_slice: Split = Split { sample: 0, background: 0 },
 }
   // The recorded counts never run past the cap, and nor will those that are planned.
@@ -38,6 +40,8 @@ pub type Progress {
     identical(@sample, old @sample) and @slice_seconds == old @slice_seconds
   }
 
+  claim every method { @uses_limits == old @uses_limits }
+
 // Whether what's planned is the two shares of a whole slice. Only the cap can make that shorter.
 pub spec fn Progress.is_at_start_of_slice(self) -> Bool {
   length = min(@slice_seconds, @sample.cap_seconds - @spent_seconds)
@@ -46,20 +50,39 @@ pub spec fn Progress.is_at_start_of_slice(self) -> Bool {
     and @rest_of_slice.sample + @rest_of_slice.background == length
 }
 
-pub fn Progress.new(sample: Sample, slice_seconds: CountingTime) -> Progress {
-  Progress { sample, slice_seconds }
+pub fn Progress.new(
+  sample: Sample,
+  slice_seconds: CountingTime,
+  uses_limits: Bool = false,
+) -> Progress {
+  Progress { sample, slice_seconds, uses_limits }
 }
 
 pub fn Progress.estimate(self) -> Estimate? { statistics.estimate(@tallies) }
 
+// Returns none if there's no net rate, or the run doesn't use limits.
+pub fn Progress.detection(self) -> Detection? {
+  if @uses_limits { detection.assess(@tallies) } else { none }
+}
+
+pub fn Progress.is_in_doubt(self) -> Bool { @detection() is some(found) and found.is_in_doubt }
+
+fn Progress.is_detected(self) -> Bool { @detection() is some(found) and found.is_detected }
+
 fn Progress.meets_target(self) -> Bool {
-  @estimate() is some(estimate) and estimate.meets(@sample.target_percent)
+  @estimate() is some(estimate)
+    and estimate.meets(@sample.target_percent)
+    and (not @uses_limits or @is_detected())
 }
 
 // Returns none if the sample needs more counting.
 pub fn Progress.verdict(self) -> Verdict? {
   claim (result is some(:reached_target))
-    == (statistics.estimate(@tallies) is some(estimate) and estimate.meets(@sample.target_percent))
+    == (statistics.estimate(@tallies) is some(estimate)
+      and estimate.meets(@sample.target_percent)
+      and (not @uses_limits
+        or (detection.assess(@tallies) is some(found)
+          and estimate.net_rate > found.decision_level)))
   claim if result is some(:hit_cap | :no_rate) { @spent_seconds == @sample.cap_seconds }
   claim (result is some(:no_rate))
     == (@spent_seconds == @sample.cap_seconds and @estimate() is none)

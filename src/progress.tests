@@ -96,3 +96,14 @@ test "a last second goes to a new detector's background, and the earlier rate st
   expect progress.count_to_end(8) == "background 1"
   expect progress.verdict() == :hit_cap and progress.estimate()?.net_rate == 8.0
 }
+
+// Even 10 net counts are known to 71%, but the decision level is 11.9 of them.
+test "with limits, a sample reaches its target only when it's also detected" {
+  uses_limits = each(false, true)
+  net_counts = each(10, 15)
+  var progress =
+    Progress(Sample { name: "s", target_percent: 80.0, cap_seconds: 600 }, 60, uses_limits)
+  progress.move_to(0, 1.0)
+  for counts in [20, 20 + net_counts] { progress.record(Reading { live_time: 30s, counts }) }
+  expect progress.verdict() == if uses_limits and net_counts == 10 { none } else { :reached_target }
+}

@@ -1,17 +1,23 @@
 // The technician's report of a run.
 import unicode
+import ./detection { Detection }
 import ./progress { Progress }
 import ./schedule { Job, Schedule }
 import ./statistics { Estimate }
 
-const headings: List<Text> = [
-  "Sample", "Net cps", "± cps", "± %", "Target %", "Sample live s", "Background live s", "Detector",
-  "Result",
-]
+fn headings(uses_limits: Bool) -> List<Text> {
+  var cells: List<Text> = ["Sample", "Net cps", "± cps", "± %", "Target %"]
+  if uses_limits {
+    cells.append(["Decision level", "Detection limit", "Detected"])
+  }
+
+  cells.append(["Sample live s", "Background live s", "Detector", "Result"])
+  cells
+}
 
 // The decimal places that show two significant digits of a positive number.
 fn places_for(value: F64) -> Int {
-  magnitude = value.log10().floor().to_int() else panic("an uncertainty is positive and finite")
+  magnitude = value.log10().floor().to_int() else panic("a figure is positive and finite")
   max(1 - magnitude, 0)
 }
 
@@ -19,6 +25,14 @@ fn estimate_cells(estimate: Estimate) -> List<Text> {
   places = places_for(estimate.uncertainty)
   percent = estimate.relative_percent().map(it => it.to_fixed(max(places_for(it), 2)))
   [estimate.net_rate.to_fixed(places), estimate.uncertainty.to_fixed(places), percent else "-"]
+}
+
+fn detection_cells(found: Detection) -> List<Text> {
+  [
+    found.decision_level.to_fixed(places_for(found.decision_level)),
+    found.detection_limit.to_fixed(places_for(found.detection_limit)),
+    if found.is_in_doubt { "?" } else if found.is_detected { "yes" } else { "no" },
+  ]
 }
 
 fn result_text(progress: Progress) -> Str {
@@ -30,7 +44,7 @@ fn result_text(progress: Progress) -> Str {
 }
 
 fn row(schedule: Schedule, progress: Progress) -> List<Text> {
-  claim result.size == headings.size and result[0] == progress.sample.name
+  claim result.size == headings(progress.uses_limits).size and result[0] == progress.sample.name
   claim result.last() == match progress.verdict() {
     some(:reached_target) => "reached target"
     some(:hit_cap) => "hit cap"
@@ -50,8 +64,12 @@ fn row(schedule: Schedule, progress: Progress) -> List<Text> {
 
   var cells: List<Text> = [progress.sample.name]
   cells.append(progress.estimate().map(estimate => estimate_cells(estimate)) else ["-", "-", "-"])
+  cells.push("{progress.sample.target_percent}")
+  if progress.uses_limits {
+    cells.append(progress.detection().map(found => detection_cells(found)) else ["-", "-", "-"])
+  }
+
   cells.append([
-    "{progress.sample.target_percent}",
     tallies.sum(tally => tally.sample.live_time.float_seconds()).to_fixed(1),
     tallies.sum(tally => tally.background.live_time.float_seconds()).to_fixed(1),
     if detectors.is_empty() { "-" } else { detectors.join("+") },
@@ -67,6 +85,9 @@ fn sample_names(schedule: Schedule, is_listed: fn(Job) -> Bool) -> List<Text> {
 fn summary(schedule: Schedule) -> Text {
   capped = sample_names(schedule, job => job.progress.verdict() is some(:hit_cap))
   var text = "Hit the time cap: {if capped.is_empty() { "none" } else { capped.join(", ") }}\n"
+
+  in_doubt = sample_names(schedule, job => job.progress.is_in_doubt())
+  if not in_doubt.is_empty() { text.add("Background too low: {in_doubt.join(", ")}\n") }
 
   unfinished = sample_names(schedule, job => job.progress.is_unfinished())
   if not unfinished.is_empty() {
@@ -94,14 +115,17 @@ fn summary(schedule: Schedule) -> Text {
 }
 
 pub fn text(schedule: Schedule) -> Text {
-  var rows: List<List<Text>> = [headings]
+  var rows: List<List<Text>> = [headings(schedule.uses_limits)]
   for job in schedule.jobs { rows.push(row(schedule, job.progress)) }
-  results = unicode.format_table(rows, [:left, :right, :right, :right, :right, :right, :right])
+
+  // All but the first column and the last two are aligned right.
+  alignments = [unicode.Align.left] + List.filled(rows[0].size - 3, unicode.Align.right)
+  results = unicode.format_table(rows, alignments)
   "{results}\n{summary(schedule)}"
 }
 
 // Whether every sample is finished, and every detector is in working order.
 pub fn is_all_well(schedule: Schedule) -> Bool {
-  schedule.jobs.all(job => not job.progress.is_unfinished())
+  schedule.jobs.all(job => not job.progress.is_unfinished() and not job.progress.is_in_doubt())
     and schedule.stations.all(station => station.activity is not :out_of_service)
 }

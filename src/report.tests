@@ -47,6 +47,37 @@ test "the report shows each sample's result, and what needs attention" {
     """
 }
 
+test "with limits, the report says what was detected, and which backgrounds were too low" {
+  samples = ["hot", "blank", "silent", "halfway", "later"].map(name => Sample {
+    name,
+    target_percent: 2.5,
+    cap_seconds: 400,
+  })
+
+  var schedule = Schedule(samples, [("A", 0.5)], 200, uses_limits: true)
+  turns: List<List<Int>> = [[50, 900_000], [50, 50, 50, 50], [4, 4000], [0, 0]]
+  for turn in turns {
+    schedule.clear(0)
+    for counts in turn { schedule.count(0, 100s, counts) }
+  }
+
+  schedule.stop()
+  expect text(schedule) == """
+    Sample   Net cps  ± cps   ± %  Target %  Decision level  Detection limit  Detected  Sample live s  Background live s  Detector  Result
+    hot       8999.5    9.5  0.11       2.5            0.18             0.38       yes          100.0              100.0  A         reached target
+    blank      0.000  0.071     -       2.5            0.12             0.26        no          200.0              200.0  A         hit cap
+    silent     39.96   0.63  1.58       2.5           0.062             0.15         ?          100.0              100.0  A         reached target
+    halfway    0.000  0.014     -       2.5           0.028            0.084         ?          100.0              100.0  A         unfinished
+    later          -      -     -       2.5               -                -         -            0.0                0.0  -         unfinished
+
+    Hit the time cap: blank
+    Background too low: silent, halfway
+    Unfinished when the run was stopped: halfway, later
+    Counts: 10 started, 10 recorded, 0 aborted
+
+    """
+}
+
 test "a rate is shown to two digits of its uncertainty" {
   expect estimate_cells(Estimate { net_rate: 0.0123456, uncertainty: 0.000567 })
     == ["0.01235", "0.00057", "4.59"]
@@ -57,6 +88,14 @@ test "a rate is shown to two digits of its uncertainty" {
 test "any readings can be reported" (sample: Reading, background: Reading) {
   var schedule =
     Schedule([Sample { name: "s", target_percent: 1.0, cap_seconds: 2 }], [("A", 0.0)], 2)
+  schedule.clear(0)
+  for reading in [background, sample] { schedule.count(0, reading.live_time, reading.counts) }
+  expect is_all_well(schedule) and text(schedule).contains("2 recorded")
+}
+
+test "any readings can be reported with limits" (sample: Reading, background: Reading) {
+  samples = [Sample { name: "s", target_percent: 1.0, cap_seconds: 2 }]
+  var schedule = Schedule(samples, [("A", 0.0)], 2, uses_limits: true)
   schedule.clear(0)
   for reading in [background, sample] { schedule.count(0, reading.live_time, reading.counts) }
   expect is_all_well(schedule) and text(schedule).contains("2 recorded")

@@ -46,6 +46,7 @@ pub type Schedule {
   pub readonly jobs: List<Job>,
   pub readonly stations: List<Station>,
   pub readonly max_rests: RestCount,
+  pub readonly uses_limits: Bool,
   pub readonly started: Int = 0,
   pub readonly recorded: Int = 0,
   pub readonly aborted: Int = 0,
@@ -123,7 +124,10 @@ pub type Schedule {
     @jobs.size == (old @jobs).size and @stations.size == (old @stations).size
   }
 
-  claim every method { @max_rests == old @max_rests }
+  claim every method {
+    @max_rests == old @max_rests and @uses_limits == old @uses_limits
+  }
+  claim every job in @jobs { job.progress.uses_limits == @uses_limits }
 
   // The samples and the length of their slices stay as they were asked for.
   claim every method {
@@ -257,6 +261,7 @@ pub fn Schedule.new(
   detectors: [(Name, F64)],
   slice_seconds: CountingTime,
   max_rests: RestCount = default_max_rests,
+  uses_limits: Bool = false,
 ) -> Schedule {
   claim result.jobs.size == samples.size and result.stations.size == detectors.size
   claim every sample, job in result.jobs {
@@ -274,12 +279,13 @@ pub fn Schedule.new(
   }
 
   claim result.started == 0 and result.recorded == 0 and not result.is_stopping
-  claim result.max_rests == max_rests
+  claim result.max_rests == max_rests and result.uses_limits == uses_limits
 
   Schedule {
-    jobs: samples.map(sample => Job { progress: Progress(sample, slice_seconds) }),
+    jobs: samples.map(sample => Job { progress: Progress(sample, slice_seconds, uses_limits) }),
     stations: detectors.map(((name, listed_rate)) => Station { name, listed_rate }),
     max_rests,
+    uses_limits,
   }
 }
 
