@@ -1,5 +1,6 @@
 // Reads the technician's two lists, of samples and of detectors.
 import csv
+import format
 import settings
 import system
 import unicode
@@ -17,12 +18,20 @@ pub type Percent = F64 where 0.0 < it <= 100.0, "must be above 0 and at most 100
 // In counts per second.
 pub type Rate = F64 where 0.0 <= it <= F64.max_value(), "must be a number that isn't negative"
 
-pub data Sample is csv.Csv {
+pub type Limit = F64 where 0.0 < it <= F64.max_value(), "must be a finite number above 0"
+
+pub data Sample {
   name: Name,
   target_percent: Percent,
   cap_seconds: CountingTime,
   expected_cps: Rate? = none,  // The net rate that a simulated detector gives it.
+  limit_cps: Limit? = none,    // The detection limit that's required.
 }
+
+// Without --limits, that column is ignored, whatever it holds.
+Sample is csv.Csv { skip limit_cps }
+
+data RowWithLimit is csv.Csv { sample: format.Flat<Sample>, limit_cps: Limit? }
 
 pub data Detector { name: Name, background_cps: Rate, address: settings.Peer }
 
@@ -35,7 +44,7 @@ fn is_name(text: Str) -> Bool {
 }
 
 fn decode<Row: csv.Csv + Owned>(text: Str) -> List<Row> {
-  options = csv.RecordOptions { trim_cells: true, allow_missing: ["expected_cps"] }
+  options = csv.RecordOptions { trim_cells: true, allow_missing: ["expected_cps", "limit_cps"] }
   csv.decode<Row>(text, ',', options) catch e { fail BadList { message: "{e}" } }
 }
 
@@ -49,8 +58,13 @@ fn refuse_repeats(what: Str, names: [Text]) {
   }
 }
 
-pub fn parse_samples(text: Str) -> List<Sample> {
-  samples = decode<Sample>(text)
+pub fn parse_samples(text: Str, uses_limits: Bool) -> List<Sample> {
+  samples = if uses_limits {
+    decode<RowWithLimit>(text).map(row => Sample { ..row.sample.value, limit_cps: row.limit_cps })
+  } else {
+    decode<Sample>(text)
+  }
+
   if samples.is_empty() { fail BadList { message: "no samples are listed" } }
   refuse_repeats("sample", samples.map(sample => "{sample.name}"))
   samples

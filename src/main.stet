@@ -52,9 +52,9 @@ fn parse_list<T>(path: Path, bytes: [u8], parse: fn(Str) -> List<T> fails BadLis
   parse(text) catch e { fail Refusal { message: "{path}: {e.message}" } }
 }
 
-fn read_samples(path: Path) -> List<Sample> {
+fn read_samples(path: Path, uses_limits: Bool) -> List<Sample> {
   bytes = io.read(path) catch e { fail Refusal { message: e.unquoted() } }
-  parse_list(path, bytes, text => inputs.parse_samples(text))
+  parse_list(path, bytes, text => inputs.parse_samples(text, uses_limits))
 }
 
 fn read_detectors() -> List<Detector> {
@@ -146,7 +146,7 @@ fn run(options: Options) -> u8 {
     }
   }
 
-  samples = read_samples(options.samples.path())
+  samples = read_samples(options.samples.path(), options.limits)
   detectors = read_detectors()
   var schedule = Schedule(
     samples,

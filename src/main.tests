@@ -380,6 +380,52 @@ test "--limits adds its columns, even to a list with no limit_cps" with scenario
   })
 }
 
+const limit_header = "name,target_percent,cap_seconds,expected_cps,limit_cps\n"
+
+fn rehearse_limits(
+  rows: Str,
+  options: Str = "--limits",
+  background_cps: Str = "0",
+) -> CommandResult {
+  write_file("samples.csv", "{limit_header}{rows}")
+  write_file("detectors.csv", "{detector_header}A,{background_cps},127.0.0.1:9001\n")
+  count("--simulate {options}")
+}
+
+test "a limit_cps that isn't a finite number above 0 is refused" with scenarios {
+  with_lab(() => {
+    for cell in ["0", "-0.0", "-1", "none", "nan", "inf", "1e999", "1e-999", "0.5 cps", "\"0,5\""] {
+      write_file("samples.csv", "{limit_header}Blank 1,5,60,0,0.5\nBlank 2,5,60,0,{cell}\n")
+      for options in ["--simulate --limits", "--limits"] {
+        result = count(options)
+        expect result.exit_code == 2 and result.stdout == ""
+        expect result.stderr.starts_with("countq: samples.csv: limit_cps: ")
+        expect result.stderr.ends_with(", on line 3\n")
+      }
+    }
+
+    expect Rack.commands(0).is_empty()
+  })
+}
+
+test "without --limits, limit_cps is ignored" with scenarios {
+  with_lab(() => {
+    expect rehearse_limits("Blank 1,5,120,0,0.5\nBlank 2,5,60,0,none\n", "") == CommandResult {
+      stdout: """
+        SIMULATED: these are not measurements.
+
+        Sample   Net cps  ± cps  ± %  Target %  Sample live s  Background live s  Detector  Result
+        Blank 1    0.000  0.035    -         5           90.0               30.0  A         hit cap
+        Blank 2    0.000  0.047    -         5           30.0               30.0  A         hit cap
+
+        Hit the time cap: Blank 1, Blank 2
+        Counts: 5 started, 5 recorded, 0 aborted
+
+        """,
+    }
+  })
+}
+
 test "a background that's too low makes the exit code 1, but only with --limits" with scenarios {
   with_lab(() => {
     write_file("detectors.csv", "{detector_header}A,1,127.0.0.1:7001\nB,41,127.0.0.1:7002\n")
