@@ -35,7 +35,7 @@ data Options {
   detectors: cli.File,  // a CSV file with name, background_cps and address
   slice: CountingTime = 60,  // the seconds in a slice, which a sample shares with its background
   rests: RestCount = default_max_rests,  // the most rests in a row for a failing detector
-  limits: Bool,  // say what was detected, and what could have been
+  limits: Bool,  // say what was detected, and stop a quiet sample at its limit_cps
   simulate: Bool,  // rehearse on simulated detectors, with each sample's expected_cps
   log: cli.File?,  // add a row to this CSV file as each count ends
 } where not simulate or log is none, "--log is only for real counts, and not for --simulate"

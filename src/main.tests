@@ -426,6 +426,42 @@ test "without --limits, limit_cps is ignored" with scenarios {
   })
 }
 
+test "a quiet sample stops at its limit, and is finished" with scenarios {
+  with_lab(() => {
+    rows = "Blank,5,3600,0,0.5\n"
+    expect rehearse_limits(rows) == CommandResult {
+      stdout: """
+        SIMULATED: these are not measurements.
+
+        Sample  Net cps  ± cps  ± %  Target %  Decision level  Detection limit  Detected  Sample live s  Background live s  Detector  Result
+        Blank     0.000  0.047    -         5           0.094             0.28        no           30.0               30.0  A         below limit
+
+        Hit the time cap: none
+        Counts: 2 started, 2 recorded, 0 aborted
+
+        """,
+    }
+  })
+}
+
+test "a turn that's low by chance passes no sample, and raises no alarm" with scenarios {
+  with_lab(() => {
+    rows = "Quiet,5,120,0,0.5\n"
+    expect rehearse_limits(rows, background_cps: "0.000000000001") == CommandResult {
+      stdout: """
+        SIMULATED: these are not measurements.
+
+        Sample  Net cps  ± cps  ± %  Target %  Decision level  Detection limit  Detected  Sample live s  Background live s  Detector  Result
+        Quiet     0.000  0.035    -         5           0.079             0.20        no           90.0               30.0  A         hit cap
+
+        Hit the time cap: Quiet
+        Counts: 3 started, 3 recorded, 0 aborted
+
+        """,
+    }
+  })
+}
+
 test "a background that's too low makes the exit code 1, but only with --limits" with scenarios {
   with_lab(() => {
     write_file("detectors.csv", "{detector_header}A,1,127.0.0.1:7001\nB,41,127.0.0.1:7002\n")

@@ -5,7 +5,7 @@ import ./slices { Split }
 import ./statistics { Estimate, Reading, Subject, Tally }
 
 // A sample has `no_rate` if its cap went by with no turn counting both it and its background.
-pub type Verdict = reached_target | hit_cap | no_rate
+pub type Verdict = reached_target | below_limit | hit_cap | no_rate
 
 pub data Count { subject: Subject, seconds: Int }
 
@@ -15,6 +15,7 @@ pub type Progress {
   pub readonly spent_seconds: Int = 0,
   pub readonly slice_seconds: CountingTime,
   pub readonly uses_limits: Bool,
+  pub readonly was_judged_detected: Bool = false,
   rest_of_slice: Split = Split { sample: 0, background: 0 },
 }
   // The recorded counts never run past the cap, and nor will those that are planned.
@@ -75,6 +76,16 @@ fn Progress.meets_target(self) -> Bool {
     and (not @uses_limits or @is_detected())
 }
 
+// A sample that was judged to be detected isn't judged again, since further looks would miss more
+// real activity. One that wasn't detected gets no further count, so that judgment needs no record.
+fn Progress.can_be_judged(self) -> Bool {
+  not @was_judged_detected
+    and @sample.limit_cps is some(limit)
+    and @detection() is some(found)
+    and found.detection_limit <= limit
+    and not found.has_low_turn
+}
+
 // Returns none if the sample needs more counting.
 pub fn Progress.verdict(self) -> Verdict? {
   claim (result is some(:reached_target))
@@ -89,6 +100,7 @@ pub fn Progress.verdict(self) -> Verdict? {
   claim if result is none { @spent_seconds < @sample.cap_seconds }
 
   if @meets_target() { return :reached_target }
+  if @can_be_judged() and not @is_detected() { return :below_limit }
   if @spent_seconds < @sample.cap_seconds { return none }
   if @estimate() is none { :no_rate } else { :hit_cap }
 }
@@ -176,4 +188,6 @@ pub fn Progress.record(edit self, reading: Reading) {
     slice = min(@slice_seconds, @sample.cap_seconds - @spent_seconds)
     @rest_of_slice = slices.split(slice, tally)
   }
+
+  if @can_be_judged() and @is_detected() { @was_judged_detected = true }
 }

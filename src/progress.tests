@@ -107,3 +107,78 @@ test "with limits, a sample reaches its target only when it's also detected" {
   for counts in [20, 20 + net_counts] { progress.record(Reading { live_time: 30s, counts }) }
   expect progress.verdict() == if uses_limits and net_counts == 10 { none } else { :reached_target }
 }
+
+// With 20 background counts and 30 s of each, the decision level is 11.9 net counts, and the
+// detection limit is 0.881 cps.
+fn limited(limit_cps: F64?, cap_seconds: Int = 600, listed_rate: F64 = 1.0) -> Progress {
+  sample = Sample { name: "s", target_percent: 1.0, cap_seconds, limit_cps }
+  var progress = Progress(sample, 60, uses_limits: true)
+  progress.move_to(0, listed_rate)
+  progress
+}
+
+fn Progress.record_first_slice(edit self, background_counts: Int, sample_counts: Int) {
+  for counts in [background_counts, sample_counts] {
+    expect @verdict() is none
+    @record(Reading { live_time: 30s, counts })
+  }
+}
+
+test "a quiet sample is below its limit once its detection limit is, even at its cap" {
+  var progress = limited(0.882, cap_seconds: each(600, 60))
+  progress.record_first_slice(20, 31)
+  expect progress.verdict() == :below_limit and not progress.is_unfinished()
+}
+
+test "a detection limit that's exactly the one required is enough" {
+  var without = limited(none)
+  without.record_first_slice(20, 20)
+  var exact = limited(without.detection()?.detection_limit)
+  exact.record_first_slice(20, 20)
+  expect without.verdict() is none and exact.verdict() == :below_limit
+}
+
+test "a sample that's detected before it can be judged may still be below its limit" {
+  var progress = limited(0.5)
+  progress.record_first_slice(20, 32)
+  expect progress.is_detected()
+  _ = progress.count_to_end(0)
+  expect progress.verdict() == :below_limit
+}
+
+test "a sample that's judged to be detected isn't judged again, even on another detector" {
+  var progress = limited(0.882)
+  progress.record_first_slice(20, 32)
+  if each(false, true) { progress.move_to(1, 1.0) }
+  _ = progress.count_to_end(0)
+  expect progress.verdict() == :hit_cap and not progress.is_detected()
+}
+
+test "a sample is judged after a background count too" {
+  var progress = limited(0.88)
+  progress.record_first_slice(30, 30)
+  expect progress.count_to_end(0) == "background 30" and progress.verdict() == :below_limit
+}
+
+test "a low turn puts the judgment off until it's low no more" {
+  var progress = limited(100.0)
+  progress.record_first_slice(2, each(2, 20))
+  expect progress.verdict() is none
+  _ = progress.count_to_end(0)
+  expect progress.verdict() == :below_limit
+}
+
+test "a turn that ended low is held to its own detector's rate, and rules out a judgment" {
+  var progress = limited(100.0)
+  progress.record_first_slice(2, 2)
+  progress.move_to(1, 0.0)
+  _ = progress.count_to_end(0)
+  expect progress.verdict() == :hit_cap and progress.is_in_doubt()
+}
+
+test "a detector that counts nothing passes no sample, however small its listed rate" {
+  var progress = limited(F64.max_value(), listed_rate: each(5e-324, 1e-12, 0.3, 1e6))
+  live_time = each(1us, 1s)
+  while progress.verdict() is none { progress.record(Reading { live_time, counts: 0 }) }
+  expect progress.verdict() == :hit_cap
+}

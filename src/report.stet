@@ -38,6 +38,7 @@ fn detection_cells(found: Detection) -> List<Text> {
 fn result_text(progress: Progress) -> Str {
   match progress.verdict() {
     some(:reached_target) => "reached target"
+    some(:below_limit) => "below limit"
     some(:hit_cap) => "hit cap"
     some(:no_rate) | none => "unfinished"
   }
@@ -47,6 +48,7 @@ fn row(schedule: Schedule, progress: Progress) -> List<Text> {
   claim result.size == headings(progress.uses_limits).size and result[0] == progress.sample.name
   claim result.last() == match progress.verdict() {
     some(:reached_target) => "reached target"
+    some(:below_limit) => "below limit"
     some(:hit_cap) => "hit cap"
     some(:no_rate) | none => "unfinished"
   }

@@ -89,7 +89,7 @@ pub type Schedule {
     }
   }
 
-  // A count is always for a sample that has reached neither its target nor its cap.
+  // A count is always for a sample that has no verdict yet.
   claim every station in @stations {
     if station.activity is :counting {
       station.sample is some(sample)
@@ -149,7 +149,7 @@ pub type Schedule {
       and every sample, job in @jobs { keeps_totals((old @jobs)[sample], job, @stations) }
   }
 
-  // A sample's result is final once it has reached its target or its cap.
+  // A sample's result is final once it has reached its target or its cap, or is below its limit.
   claim every method {
     every sample, earlier in old @jobs {
       if earlier.progress.verdict() is not none {
