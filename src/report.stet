@@ -84,9 +84,22 @@ fn sample_names(schedule: Schedule, is_listed: fn(Job) -> Bool) -> List<Text> {
   schedule.jobs.filter(is_listed).map(job => "{job.progress.sample.name}")
 }
 
+// A sample that's detected needs no limit, and one that's in doubt has a line of its own.
+fn missed_its_limit(progress: Progress) -> Bool {
+  progress.verdict() is some(:hit_cap)
+    and progress.sample.limit_cps is some(limit)
+    and progress.detection() is some(found)
+    and not found.is_detected
+    and not found.is_in_doubt
+    and found.detection_limit > limit
+}
+
 fn summary(schedule: Schedule) -> Text {
   capped = sample_names(schedule, job => job.progress.verdict() is some(:hit_cap))
   var text = "Hit the time cap: {if capped.is_empty() { "none" } else { capped.join(", ") }}\n"
+
+  missed = sample_names(schedule, job => missed_its_limit(job.progress))
+  if not missed.is_empty() { text.add("Limit not met: {missed.join(", ")}\n") }
 
   in_doubt = sample_names(schedule, job => job.progress.is_in_doubt())
   if not in_doubt.is_empty() { text.add("Background too low: {in_doubt.join(", ")}\n") }

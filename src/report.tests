@@ -78,6 +78,43 @@ test "with limits, the report says what was detected, and which backgrounds were
     """
 }
 
+test "a limit is listed as not met only for a sample that hit its cap with a plain no" {
+  // Each has its limit, and then its background and sample counts.
+  rows: List<(Text, F64, Int, Int)> = [
+    ("silent", 0.01, 0, 0),
+    ("short", 0.01, 50, 50),
+    ("active", 0.01, 50, 100),
+    ("met", 1.0, 50, 50),
+    ("shorter", 0.001, 50, 40),
+  ]
+
+  var samples = rows.map(((name, limit_cps, _, _)) => Sample {
+    name,
+    target_percent: 1.0,
+    cap_seconds: 200,
+    limit_cps,
+  })
+
+  samples.push(Sample { name: "stopped", target_percent: 1.0, cap_seconds: 400, limit_cps: 0.01 })
+  var schedule = Schedule(samples, [("A", 0.5)], 200, uses_limits: true)
+  schedule.clear(0)
+  for (_, _, background, sample) in rows {
+    for counts in [background, sample] { schedule.count(0, 100s, counts) }
+    schedule.clear(0)
+  }
+
+  for _ in 0..2 { schedule.count(0, 100s, 50) }
+  schedule.stop()
+  expect summary(schedule) == """
+    Hit the time cap: silent, short, active, shorter
+    Limit not met: short, shorter
+    Background too low: silent
+    Unfinished when the run was stopped: stopped
+    Counts: 12 started, 12 recorded, 0 aborted
+
+    """
+}
+
 test "a rate is shown to two digits of its uncertainty" {
   expect estimate_cells(Estimate { net_rate: 0.0123456, uncertainty: 0.000567 })
     == ["0.01235", "0.00057", "4.59"]
