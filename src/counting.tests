@@ -77,7 +77,7 @@ fn Outage.strike(self, detector: Size) {
   fail Fault { reason: "no power" }
 }
 
-data FakeInstrument { detector: Size, outage: Outage? }
+data FakeInstrument { detector: Size, outage: Outage?, is_silent: Bool }
 
 fn next_mishap(place: Str) -> Mishap { Bench.next_mishap(sim.should_fail(place)) }
 
@@ -107,7 +107,8 @@ FakeInstrument is Instrument {
 
     vial = Vial.from_name(order.sample_name) else panic("only vials are listed")
     rate = 1 + @detector + if order.count.subject is :sample { vial.net_rate } else { 0 }
-    reading = Reading { live_time: preset, counts: rate * order.count.seconds }
+    counts = if @is_silent { 0 } else { rate * order.count.seconds }
+    reading = Reading { live_time: preset, counts }
     Bench.end(Delivered { detector: @detector, order, reading })
     reading
   }
@@ -118,16 +119,23 @@ fn count_vials(
   outage: Outage? = none,
   time_to_log: Duration = 0s,
   max_rests: Int = default_max_rests,
+  limit_cps: F64? = none,
+  silent_count: Int = 0,  // The first few detectors answer, but count nothing.
 ) -> Schedule {
-  samples =
-    Vial.all.map(it => Sample { name: it.name, target_percent: 5.0, cap_seconds: it.cap_seconds })
+  samples = Vial.all.map(it => Sample {
+    name: it.name,
+    target_percent: 5.0,
+    cap_seconds: it.cap_seconds,
+    limit_cps,
+  })
+
   detectors = List.filled_by(detector_count, at => (Name("D{at}"), F64(at + 1)))
-  var schedule = Schedule(samples, detectors, 60, max_rests)
+  var schedule = Schedule(samples, detectors, 60, max_rests, uses_limits: limit_cps is not none)
   always(
     () => Bench.is_sound(),
     () => run(
       edit schedule,
-      detector => FakeInstrument { detector, outage },
+      detector => FakeInstrument { detector, outage, is_silent: detector < silent_count },
       _ => if time_to_log > 0s { expect tasks.sleep(time_to_log) is :woke },
     ),
   )
@@ -266,6 +274,45 @@ test "the longest outage that has to be ridden out is, whichever count it meets"
   outage = Outage { from, length: 30m - 1ms, spoils_clearing: each(false, true) }
   schedule = count_vials(each(1, 3), outage)
   expect report.is_all_well(schedule)
+}
+
+test "with limits, an outage of under half an hour still leaves every sample finished" (
+  second: CountingSecond,
+  length_ms: LongOutageMs,
+  spoils_clearing: Bool,
+  detector_count: DetectorCount,
+) with Bench = FakeBench {} {
+  from = Clock.monotonic() + 1s * second
+  outage = Outage { from, length: 1ms * length_ms, spoils_clearing }
+  schedule = count_vials(detector_count, outage, limit_cps: 2.0)
+  expect_books_balance(schedule)
+  expect report.is_all_well(schedule)
+}
+
+test "each detector judges its own sample, and a blank gets no count once it's below its limit"
+    with Bench = FakeBench {} {
+  schedule = count_vials(3, limit_cps: 2.0)
+  expect schedule.jobs.map(job => job.progress.spent_seconds) == [60, 139, 60]
+  expect schedule.jobs.map(job => job.progress.verdict())
+    == [some(:reached_target), some(:reached_target), some(:below_limit)]
+  expect_books_balance(schedule)
+}
+
+type SilentCount = Int where 0 <= it <= 3
+
+test "whichever detectors fail or count nothing, no active sample passes as below its limit" (
+  mishaps: List<Mishap>,
+  detector_count: DetectorCount,
+  silent_count: SilentCount,
+) with Bench = FakeBench { mishaps } {
+  schedule = count_vials(detector_count, limit_cps: 2.0, silent_count: silent_count)
+  expect_books_balance(schedule)
+  expect_nothing_neglected(schedule)
+
+  passed =
+    Vial.all.filter(vial => schedule.jobs[Int(vial)].progress.verdict() is some(:below_limit))
+  expect passed.all(vial => vial is :blank)
+  if silent_count >= detector_count { expect passed.is_empty() }
 }
 
 type FewRests = Int where 0 <= it <= 4

@@ -37,3 +37,26 @@ test "results scatter around the true rate by their stated uncertainty" {
   (mean, variance) = mean_and_variance(errors)
   expect mean.abs() < 0.25 and 0.75 < variance < 1.25
 }
+
+// The share of 1,000 samples that are found below a limit of 0.1 cps.
+fn share_below_limit(net_rate: F64, background_rate: F64) -> F64 {
+  samples = List.filled_by(1000, n => Sample {
+    name: "s{n}",
+    target_percent: 30.0,
+    cap_seconds: 9000,
+    limit_cps: 0.1,
+  })
+
+  net_rates = Map.of(samples, sample => ("{sample.name}", net_rate))
+  var schedule =
+    Schedule(samples, [("A", background_rate), ("B", background_rate)], 300, uses_limits: true)
+  counting.run(edit schedule, at => SimulatedDetector(background_rate, net_rates, at), _ => {})
+  F64(schedule.jobs.count(job => job.progress.verdict() is some(:below_limit))) / 1000.0
+}
+
+// This too checks against a known truth. Chance moves a share of 5% by about 0.7%.
+test "about 5% of blanks are taken to be detected, and no more of those at the limit are missed" {
+  background_rate = each(0.05, 0.5)
+  expect 0.93 <= share_below_limit(0.0, background_rate) <= 0.97
+  expect share_below_limit(0.1, background_rate) <= 0.07
+}

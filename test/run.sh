@@ -26,8 +26,8 @@ expect_text out usage
 
 # A rehearsal far larger than any changer: 2,000 samples on 40 detectors. Every tenth is a blank.
 awk 'BEGIN {
-  print "name,target_percent,cap_seconds,expected_cps"
-  for (n = 0; n < 2000; n++) print "s" n ",3,3600," (n % 10) * 2
+  print "name,target_percent,cap_seconds,expected_cps,limit_cps"
+  for (n = 0; n < 2000; n++) print "s" n ",3,3600," (n % 10) * 2 ",0.2"
 }' > samples.csv
 awk 'BEGIN {
   print "name,background_cps,address"
@@ -37,3 +37,10 @@ expect_exit 0 "$PROGRAM" samples.csv detectors.csv --simulate
 [ "$(grep -c 'reached target$' out)" = 1800 ]
 [ "$(grep -c 'hit cap$' out)" = 200 ]
 expect_text out ', 0 aborted'
+
+# With limits, all but about 5% of the blanks stop early, and no active sample does. At 0.5 cps, one
+# of so many first backgrounds would now and then be too low by chance.
+sed 's/,0.5,/,1,/' detectors.csv > noisier.csv
+expect_exit 0 "$PROGRAM" samples.csv noisier.csv --simulate --limits
+[ "$(grep -c ' yes .*reached target$' out)" = 1800 ]
+[ "$(grep -c ' no .*below limit$' out)" -ge 160 ]
