@@ -34,12 +34,24 @@ fn blank_variance(turn: Tally) -> F64 {
   (F64(turn.background.counts) + 0.4) * ratio * (1.0 + ratio)
 }
 
+// Whether a turn in the net rate had no background counts, on a detector that's listed with some.
+pub spec fn has_silent_turn(tallies: [Tally]) -> Bool {
+  any turn in tallies {
+    turn.sample.live_time > 0s
+      and turn.background.live_time > 0s
+      and turn.background.counts == 0
+      and turn.listed_rate > 0.0
+  }
+}
+
 // Returns none if there's no net rate.
 pub fn assess(tallies: [Tally]) -> Detection? {
   claim (result is none) == (statistics.estimate(tallies) is none)
   claim if result is some(found) and statistics.estimate(tallies) is some(estimate) {
     found.is_detected == (estimate.net_rate > found.decision_level)
   }
+
+  claim if result is some(found) and has_silent_turn(tallies) { found.has_low_turn }
 
   estimate = try statistics.estimate(tallies)
   turns = statistics.usable_turns(tallies)

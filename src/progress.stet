@@ -42,6 +42,7 @@ pub type Progress {
   }
 
   claim every method { @uses_limits == old @uses_limits }
+  claim every method except [record] { @was_judged_detected == old @was_judged_detected }
 
 // Whether what's planned is the two shares of a whole slice. Only the cap can make that shorter.
 pub spec fn Progress.is_at_start_of_slice(self) -> Bool {
@@ -49,6 +50,27 @@ pub spec fn Progress.is_at_start_of_slice(self) -> Bool {
   @tallies.last() is some(tally)
     and @rest_of_slice == slices.split(length, tally)
     and @rest_of_slice.sample + @rest_of_slice.background == length
+}
+
+// Whether its detection limit is the one required or better, and none of its turns is low.
+pub spec fn Progress.meets_limit(self) -> Bool {
+  @uses_limits
+    and @sample.limit_cps is some(limit)
+    and detection.assess(@tallies) is some(found)
+    and found.detection_limit <= limit
+    and not found.has_low_turn
+}
+
+pub spec fn Progress.is_above_decision_level(self) -> Bool {
+  statistics.estimate(@tallies) is some(estimate)
+    and detection.assess(@tallies) is some(found)
+    and estimate.net_rate > found.decision_level
+}
+
+// Whether `after`, which has one more count than `before`, is marked as that count leaves it.
+pub spec fn is_judged_once(before: Progress, after: Progress) -> Bool {
+  after.was_judged_detected
+    == (before.was_judged_detected or (after.meets_limit() and after.is_above_decision_level()))
 }
 
 pub fn Progress.new(
@@ -91,9 +113,13 @@ pub fn Progress.verdict(self) -> Verdict? {
   claim (result is some(:reached_target))
     == (statistics.estimate(@tallies) is some(estimate)
       and estimate.meets(@sample.target_percent)
-      and (not @uses_limits
-        or (detection.assess(@tallies) is some(found)
-          and estimate.net_rate > found.decision_level)))
+      and (not @uses_limits or @is_above_decision_level()))
+  claim (result is some(:below_limit))
+    == (@meets_limit() and not @is_above_decision_level() and not @was_judged_detected)
+
+  // A detector that counts nothing passes no sample.
+  claim if detection.has_silent_turn(@tallies) { result is not some(:below_limit) }
+
   claim if result is some(:hit_cap | :no_rate) { @spent_seconds == @sample.cap_seconds }
   claim (result is some(:no_rate))
     == (@spent_seconds == @sample.cap_seconds and @estimate() is none)
@@ -161,6 +187,7 @@ pub fn Progress.record(edit self, reading: Reading) {
   spec last = (old @tallies).size - 1
   claim @tallies.size == last + 1 and identical(@tallies[..last], (old @tallies)[..last])
   claim gains((old @tallies)[last], @tallies[last], (old self).next_count(), reading)
+  claim is_judged_once(old self, self)
 
   // The sample's share follows the background's, and the next slice begins once both are counted.
   spec shares = old @rest_of_slice

@@ -1,7 +1,7 @@
 // The sample queue, and what each detector is doing. It decides every step, and uses no ports.
 // Samples and detectors are known by their positions in their lists.
 import ./inputs { CountingTime, Name, RestCount, Sample }
-import ./progress { Count, Progress, gains }
+import ./progress { Count, Progress, gains, is_judged_once }
 import ./statistics { Reading, Tally }
 
 // After this many aborted counts in a row, a detector gives up its sample, since the fault may be
@@ -86,6 +86,20 @@ pub type Schedule {
       sample < @jobs.size
         and @jobs[sample].progress.tallies.last() is some(tally)
         and tally.detector == detector
+    }
+  }
+
+  // Each turn is held to the listed rate of its own detector, which stays as it was given.
+  claim every job in @jobs {
+    every tally in job.progress.tallies {
+      @stations.get(tally.detector) is some(station)
+        and identical(tally.listed_rate, station.listed_rate)
+    }
+  }
+
+  claim every method {
+    every detector, station in @stations {
+      identical(station.listed_rate, (old @stations)[detector].listed_rate)
     }
   }
 
@@ -227,6 +241,7 @@ pub spec fn keeps_totals(before: Job, after: Job, stations: [Station]) -> Bool {
         before.progress.tallies + [Tally { detector, listed_rate: station.listed_rate }],
       )
       and after.progress.is_at_start_of_slice()
+      and after.progress.was_judged_detected == before.progress.was_judged_detected
   } else {
     identical(after.progress, before.progress)
   }
@@ -268,7 +283,12 @@ pub fn Schedule.new(
     identical(job.progress.sample, samples[sample])
       and job.progress.slice_seconds == slice_seconds
       and job.progress.tallies.is_empty()
+      and not job.progress.was_judged_detected
       and job.used_turns.is_empty()
+  }
+
+  claim every detector, station in result.stations {
+    identical(station.listed_rate, detectors[detector].1)
   }
 
   claim every station in result.stations {
@@ -462,6 +482,7 @@ pub fn Schedule.record(edit self, detector: Size, reading: Reading) {
       job.progress.tallies.size == last + 1
         and identical(job.progress.tallies[..last], earlier.tallies[..last])
         and gains(earlier.tallies[last], job.progress.tallies[last], earlier.next_count(), reading)
+        and is_judged_once(earlier, job.progress)
     } else {
       identical(job.progress, earlier)
     }
