@@ -15,7 +15,7 @@ None. The owner has settled these as built: the protocol and its lack of a detec
 9. A run ends by itself, whatever fails.
 10. A sample is "below limit" only if it isn't detected and its detection limit is at most its `limit_cps`. It gets no further count.
 11. A detector that counts nothing, and whose listed background is above 0, never passes a sample as "below limit".
-12. Without `--limits`, `limit_cps` is ignored, and none of the rules under "With `--limits`" changes any answer.
+12. Without `--limits`, `limit_cps` is ignored, and detection changes no answer.
 
 ## Other rules
 - A detector takes the first queued sample, in the list's order, that has used no turn on it, or else the first that has used one. Unless that detector fails, the sample stays there until it's done.
@@ -42,11 +42,11 @@ None. The owner has settled these as built: the protocol and its lack of a detec
 - A run can't be resumed. After a crash, the log has the counts that had ended.
 
 ## With `--limits`
-- The figures use only the turns that make up the net rate. S is their sample live seconds, and R is S over their background live seconds. For each turn, n is its background counts, and r is its sample live time over its background live time. V is the sum of (n + 0.4) r (1 + r).
-- The decision level is (0.4 (R − 1) + 0.677 (R + 1) + 1.645 √V) / S, and the detection limit is (2.71 (R + 1) + 3.29 √V) / S. A sample is detected if its net rate is above its decision level. Every comparison uses unrounded values.
-- Such a turn is low while its n is under a tenth of what its own detector's listed rate predicts for its background live time.
-- A `limit_cps` is blank, for none, or a finite number above 0. Anything else is refused.
-- A sample with a limit is judged after the first recorded count that leaves its detection limit at most `limit_cps`, and none of its turns low. If it isn't detected, it's "below limit" and finished, even if that count used up its cap. If it is, it goes on to its target or its cap, and is never judged again, on any detector.
-- With or without a limit, a sample reaches its target only when it's also detected.
-- The report's decision level, detection limit and Detected use all of the sample's counting so far. Detected is "?" if a turn is low and that turn's prediction is 10 counts or more.
-- "Limit not met" lists the samples that hit their caps with "no", and a detection limit above their `limit_cps`. "Background too low" lists those with "?", finished or not, and makes the exit code 1.
+README.md gives the two figures, what makes a turn low, and when a sample is judged.
+- Every comparison uses unrounded values. A background of exactly a tenth of its prediction isn't low.
+- Only a turn that's in the net rate can be low, and it's held to its own detector's listed rate, even after the sample has moved.
+- A `limit_cps` that's neither blank nor a finite number above 0 is refused.
+- A sample may be judged after a background count as well as a sample count, and is "below limit" even if that count used up its cap.
+- A sample that was judged to be detected is never judged again, on any detector. Its Detected column still follows all of its counting, so it may end as "no".
+- Detected is "?" only if the turn that's low has a prediction of 10 counts or more by itself. "Background too low" lists every such sample, whatever its result.
+- A sample with no net rate has "-" for its decision level, its detection limit and Detected.
