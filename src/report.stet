@@ -139,7 +139,7 @@ pub fn text(schedule: Schedule) -> Text {
   "{results}\n{summary(schedule)}"
 }
 
-// Whether every sample is finished, and every detector is in working order.
+// Whether every sample is finished and not in doubt, and every detector is in working order.
 pub fn is_all_well(schedule: Schedule) -> Bool {
   schedule.jobs.all(job => not job.progress.is_unfinished() and not job.progress.is_in_doubt())
     and schedule.stations.all(station => station.activity is not :out_of_service)
