@@ -1,14 +1,16 @@
 # Notes
 
 ## Open questions about the spec
-None. The owner has settled these as built: the protocol and its lack of a detector's identity, what a cap covers, equal efficiencies and the averaging, the listed backgrounds, the target's confidence, the even first slice, going on without a detector that can't be cleared at the start, and rewriting the log. README.md gives the limits that follow.
+- **What if a cap runs out before a sample has its `--min-live`?** The ticket says that every sample is counted until it has that time, but doesn't name the cap, and rule 5 says that no count runs past one. Rule 5 is kept. The sample ends as "hit cap", however good its figures are, and the exit code can be 0. No run is refused for it, and only the "Sample live s" column shows that it's short. Should it be refused, warned of or listed?
+
+The owner has settled these as built: the protocol and its lack of a detector's identity, what a cap covers, equal efficiencies and the averaging, the listed backgrounds, the target's confidence, the even first slice, going on without a detector that can't be cleared at the start, and rewriting the log. README.md gives the limits that follow.
 
 ## Rules that must always hold
 1. Every count that was started is recorded with its live time and total counts, or aborted and discarded. Nothing is half-recorded.
 2. A detector runs at most one count at a time.
 3. A sample is on at most one detector.
 4. A slice's sample and background seconds are never negative, and add up exactly to the slice.
-5. A sample's recorded counts never run past its time cap.
+5. A sample's recorded counts never run past its time cap, even to make up `--min-live`.
 6. A sample is counted until it reaches its target or its cap, or is found below its limit, and no further, unless the run is stopped or no detector can count it. The report says which.
 7. Exit code 0 means that every sample has a net rate.
 8. With the default rests, once counting has begun, a single outage that fails every count for under half an hour puts no detector out of service, and leaves no sample short of its target, its cap and a result of "below limit".
@@ -16,13 +18,15 @@ None. The owner has settled these as built: the protocol and its lack of a detec
 10. A sample is "below limit" only if it isn't detected and its detection limit is at most its `limit_cps`. It gets no further count.
 11. A detector that counts nothing, and whose listed background is above 0, never passes a sample as "below limit".
 12. Without `--limits`, `limit_cps` is ignored, and detection changes no answer.
+13. No sample is reported as "reached target" or "below limit" with less sample live time than `--min-live`.
+14. Without `--min-live`, or with 0, the least counting time changes no answer.
 
 ## Other rules
 - A detector takes the first queued sample, in the list's order, that has used no turn on it, or else the first that has used one. Unless that detector fails, the sample stays there until it's done.
 - A slice counts the background first. The first slice of a turn is split evenly. Later ones bring its totals toward the best ratio, so one side may get a whole slice.
 - A cap covers the preset seconds of every recorded count, including a failed detector's background. Aborted counts use none of it.
 - In the split, the listed background rate weighs as much as ten minutes of measurement, and dead time is allowed for.
-- The target is tested after every count. A net rate of zero or less never reaches it. A total of zero counts is taken to be as uncertain as one count.
+- Once a sample has its `--min-live`, the target is tested after every count. A net rate of zero or less never reaches it. A total of zero counts is taken to be as uncertain as one count.
 - A sample's turn on a detector always begins with a background count, even with only one second of its cap left.
 - A sample that uses up its cap without a net rate gets no further count, and is reported as unfinished.
 - The report's live times cover every recorded count, including any that's left out of the net rate because its turn didn't count both the sample and the background.
@@ -50,3 +54,10 @@ README.md gives the two figures, what makes a turn low, and when a sample is jud
 - A sample that was judged to be detected is never judged again, on any detector. Its Detected column still follows all of its counting, so it may end as "no".
 - Detected is "?" only if the turn that's low has a prediction of 10 counts or more by itself. "Background too low" lists every such sample, whatever its result.
 - A sample with no net rate has "-" for its decision level, its detection limit and Detected.
+
+## With `--min-live`
+- SECONDS is a whole number, 0 or more, and 0 by default. Anything else is refused.
+- The time is the sample's live time over all its turns, added up exactly, in microseconds. Dead time, background counts and aborted counts add nothing. Exactly that many seconds is enough.
+- Until a sample has that time, it doesn't reach its target and isn't judged against its `limit_cps`. What its figures were until then counts for nothing.
+- It has no say in how a slice is split, and shortens no count.
+- A sample that hits its cap short of that time is listed under "Limit not met" only if its detection limit is above its `limit_cps`, like any other.
