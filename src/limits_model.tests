@@ -1,4 +1,5 @@
-// Compares a sample's progress with a plain model of --limits, which shares no code with it.
+// Compares a sample's progress with a plain model of --limits and --min-live, which shares no code
+// with it.
 import ./inputs { Sample }
 import ./progress { Progress, Verdict }
 import ./statistics { Reading }
@@ -38,6 +39,7 @@ fn figures(turns: [Turn]) -> Figures {
 
 data Model {
   sample: Sample,
+  min_live: Int,
   turns: List<Turn> = [],
   seconds: Int = 0,
   was_judged: Bool = false,
@@ -64,7 +66,7 @@ fn Model.add(edit self, count: progress.Count, reading: Reading) {
     @verdict = if whole.is_empty() { :no_rate } else { :hit_cap }
   }
 
-  if whole.is_empty() { return }
+  if whole.is_empty() or @turns.sum(it => it.sample_live) < F64(@min_live) { return }
 
   now = figures(whole)
   is_detected = now.net_rate > now.decision_level
@@ -101,7 +103,9 @@ test "a sample's figures and result agree with a plain model's, after every coun
     limit_cps: each(none, some(0.4), some(3.0)),
   }
 
-  var real = Progress(sample, 60, uses_limits: true), model = Model { sample }
+  min_live = each(0, 30, 100)
+  var real = Progress(sample, 60, uses_limits: true, min_live_seconds: min_live)
+  var model = Model { sample, min_live }
   for step in steps {
     if model.verdict is not none { break }
     if model.turns.is_empty() or step.moves == (true, true) {

@@ -1,6 +1,6 @@
 // One sample's counting: what has been recorded, which count comes next, and when to stop.
 import ./detection { Detection }
-import ./inputs { CountingTime, Sample }
+import ./inputs { CountingTime, Sample, WholeSeconds }
 import ./slices { Split }
 import ./statistics { Estimate, Reading, Subject, Tally }
 
@@ -15,6 +15,7 @@ pub type Progress {
   pub readonly spent_seconds: Int = 0,
   pub readonly slice_seconds: CountingTime,
   pub readonly uses_limits: Bool,
+  pub readonly min_live_seconds: WholeSeconds,
   pub readonly was_judged_detected: Bool = false,
   rest_of_slice: Split = Split { sample: 0, background: 0 },
 }
@@ -52,6 +53,11 @@ pub spec fn Progress.is_at_start_of_slice(self) -> Bool {
     and @rest_of_slice.sample + @rest_of_slice.background == length
 }
 
+// Whether its sample counts, over all its turns, have at least this many seconds of live time.
+pub spec fn Progress.is_counted_for(self, seconds: Int) -> Bool {
+  @tallies.sum(tally => tally.sample.live_time.micros()) >= seconds * 1_000_000
+}
+
 // Whether its detection limit is the one required or better, and none of its turns is low.
 pub spec fn Progress.meets_limit(self) -> Bool {
   @uses_limits
@@ -70,15 +76,19 @@ pub spec fn Progress.is_above_decision_level(self) -> Bool {
 // Whether `after`, which has one more count than `before`, is marked as that count leaves it.
 pub spec fn is_judged_once(before: Progress, after: Progress) -> Bool {
   after.was_judged_detected
-    == (before.was_judged_detected or (after.meets_limit() and after.is_above_decision_level()))
+    == (before.was_judged_detected
+      or (after.is_counted_for(after.min_live_seconds)
+        and after.meets_limit()
+        and after.is_above_decision_level()))
 }
 
 pub fn Progress.new(
   sample: Sample,
   slice_seconds: CountingTime,
   uses_limits: Bool = false,
+  min_live_seconds: WholeSeconds = 0,
 ) -> Progress {
-  Progress { sample, slice_seconds, uses_limits }
+  Progress { sample, slice_seconds, uses_limits, min_live_seconds }
 }
 
 pub fn Progress.estimate(self) -> Estimate? { statistics.estimate(@tallies) }
@@ -92,8 +102,15 @@ pub fn Progress.is_in_doubt(self) -> Bool { @detection() is some(found) and foun
 
 fn Progress.is_detected(self) -> Bool { @detection() is some(found) and found.is_detected }
 
+// Whole microseconds are added, since seconds as floats could fall just short of an exact tie.
+fn Progress.has_min_live(self) -> Bool {
+  live_micros = @tallies.sum(tally => i128(tally.sample.live_time.micros()))
+  live_micros >= i128(@min_live_seconds) * 1_000_000
+}
+
 fn Progress.meets_target(self) -> Bool {
-  @estimate() is some(estimate)
+  @has_min_live()
+    and @estimate() is some(estimate)
     and estimate.meets(@sample.target_percent)
     and (not @uses_limits or @is_detected())
 }
@@ -102,6 +119,7 @@ fn Progress.meets_target(self) -> Bool {
 // real activity. One that wasn't detected gets no further count, so that judgment needs no record.
 fn Progress.can_be_judged(self) -> Bool {
   not @was_judged_detected
+    and @has_min_live()
     and @sample.limit_cps is some(limit)
     and @detection() is some(found)
     and found.detection_limit <= limit
@@ -111,11 +129,15 @@ fn Progress.can_be_judged(self) -> Bool {
 // Returns none if the sample needs more counting.
 pub fn Progress.verdict(self) -> Verdict? {
   claim (result is some(:reached_target))
-    == (statistics.estimate(@tallies) is some(estimate)
+    == (@is_counted_for(@min_live_seconds)
+      and statistics.estimate(@tallies) is some(estimate)
       and estimate.meets(@sample.target_percent)
       and (not @uses_limits or @is_above_decision_level()))
   claim (result is some(:below_limit))
-    == (@meets_limit() and not @is_above_decision_level() and not @was_judged_detected)
+    == (@is_counted_for(@min_live_seconds)
+      and @meets_limit()
+      and not @is_above_decision_level()
+      and not @was_judged_detected)
 
   // A detector that counts nothing passes no sample.
   claim if detection.has_silent_turn(@tallies) { result is not some(:below_limit) }

@@ -182,3 +182,84 @@ test "a detector that counts nothing passes no sample, however small its listed 
   while progress.verdict() is none { progress.record(Reading { live_time, counts: 0 }) }
   expect progress.verdict() == :hit_cap
 }
+
+// One slice is enough for its target at a net rate of 8 cps, and for a limit of 2 cps.
+fn timed(min_live_seconds: Int, limit_cps: F64? = none, cap_seconds: Int = 600) -> Progress {
+  sample = Sample { name: "s", target_percent: 10.0, cap_seconds, limit_cps }
+  var progress = Progress(sample, 60, limit_cps is not none, min_live_seconds)
+  progress.move_to(0, 1.0)
+  progress
+}
+
+test "exactly the least live time is enough, and a second more costs a whole count" {
+  limit_cps = each(none, some(2.0))
+  var exact = timed(each(0, 30), limit_cps), longer = timed(each(31, 90), limit_cps)
+  expect exact.count_to_end(8) == "background 30, sample 30"
+  expect longer.count_to_end(8) == "background 30, sample 30, sample 60"
+  expect exact.verdict() == :reached_target and longer.verdict() == :reached_target
+}
+
+test "dead time adds nothing to the least live time, which is compared unrounded" {
+  var progress = timed(30)
+  progress.record(Reading { live_time: 30s, counts: 30 })
+  progress.record(Reading { live_time: 30s - 1us, counts: 270 })
+  expect progress.verdict() is none
+  progress.record(Reading { live_time: 1us, counts: 0 })
+  expect progress.verdict() == :reached_target
+}
+
+// As floats, ten tenths add up to less than 1.
+test "the live times of all of a sample's turns add up, exactly" {
+  var progress = timed(1, cap_seconds: 3600)
+  for turn in 0..10 {
+    expect progress.verdict() is none
+    if turn > 0 { progress.move_to(turn % 2, 1.0) }
+    progress.record(Reading { live_time: 30s, counts: 30 })
+    progress.record(Reading { live_time: 100ms, counts: 1000 })
+  }
+
+  expect progress.verdict() == :reached_target
+}
+
+test "a target that was met before the least live time counts for nothing" {
+  var progress = timed(31)
+  progress.record_first_slice(30, 180)
+  expect progress.estimate() is some(estimate) and estimate.meets(10.0)
+  _ = progress.count_to_end(0)
+  expect progress.verdict() == :hit_cap
+}
+
+test "a target that's missed at the least live time is still tested after every count" {
+  var progress = timed(31, cap_seconds: 3600), without = timed(0, cap_seconds: 3600)
+  expect progress.count_to_end(1) == without.count_to_end(1)
+  expect progress.verdict() == :reached_target and progress.tallies[0].sample.seconds > 90
+}
+
+test "a count before the least live time doesn't settle that a sample was detected" {
+  var progress = timed(300, limit_cps: 0.882, cap_seconds: 900)
+  progress.record_first_slice(20, 32)
+  expect progress.is_detected()
+  _ = progress.count_to_end(0)
+  expect progress.verdict() == :below_limit
+}
+
+test "a sample that's quiet before the least live time, and detected at it, isn't judged again" {
+  var progress = timed(31, limit_cps: 2.0, cap_seconds: 7200)
+  progress.record_first_slice(30, 30)
+  while progress.tallies[0].sample.seconds == 30 { _ = progress.count_once(1) }
+  expect progress.is_detected() and progress.verdict() is none
+  _ = progress.count_to_end(0)
+  expect progress.verdict() == :hit_cap and not progress.is_detected()
+}
+
+test "a cap that comes before the least live time still ends a sample, however good it looks" {
+  var progress = timed(each(31, 60, 61, Int.max_value()), limit_cps: 2.0, cap_seconds: 60)
+  expect progress.count_to_end(each(0, 8)) == "background 30, sample 30"
+  expect progress.verdict() == :hit_cap
+}
+
+test "the count that uses up a cap may also make up the least live time" {
+  var progress = timed(90, cap_seconds: 120)
+  _ = progress.count_to_end(8)
+  expect progress.spent_seconds == 120 and progress.verdict() == :reached_target
+}
