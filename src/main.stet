@@ -8,7 +8,7 @@ import system
 import tasks
 import ./count_log
 import ./counting
-import ./inputs { BadList, CountingTime, Detector, RestCount, Sample }
+import ./inputs { BadList, CountingTime, Detector, RestCount, Sample, WholeSeconds }
 import ./link { Link }
 import ./report
 import ./schedule { Schedule, default_max_rests }
@@ -34,6 +34,7 @@ data Options {
   samples: cli.File,  // a CSV file with name, target_percent and cap_seconds
   detectors: cli.File,  // a CSV file with name, background_cps and address
   slice: CountingTime = 60,  // the seconds in a slice, which a sample shares with its background
+  min_live: WholeSeconds = 0,  // the least live time for each sample, unless its cap comes first
   rests: RestCount = default_max_rests,  // the most rests in a row for a failing detector
   limits: Bool,  // say what was detected, and stop a quiet sample at its limit_cps
   simulate: Bool,  // rehearse on simulated detectors, with each sample's expected_cps
@@ -41,7 +42,11 @@ data Options {
 } where not simulate or log is none, "--log is only for real counts, and not for --simulate"
 
 Options is cli.Cli {
-  samples as "SAMPLES", detectors as "DETECTORS", slice as "--slice SECONDS", rests as "--rests N"
+  samples as "SAMPLES",
+  detectors as "DETECTORS",
+  slice as "--slice SECONDS",
+  min_live as "--min-live SECONDS",
+  rests as "--rests N"
 }
 
 // A reason not to start counting.
@@ -132,8 +137,11 @@ fn measure(edit schedule: Schedule, detectors: [Detector], log: Path?) -> Bool {
 }
 
 fn run(options: Options) -> u8 {
-  claim before Schedule.new(_, _, slice_seconds, max_rests, uses_limits) {
-    slice_seconds == options.slice and max_rests == options.rests and uses_limits == options.limits
+  claim before Schedule.new(_, _, slice_seconds, max_rests, uses_limits, min_live_seconds) {
+    slice_seconds == options.slice
+      and max_rests == options.rests
+      and uses_limits == options.limits
+      and min_live_seconds == options.min_live
   }
 
   // A script can take the exit code 0 to mean that every sample was finished, and has a net rate
@@ -154,6 +162,7 @@ fn run(options: Options) -> u8 {
     options.slice,
     options.rests,
     options.limits,
+    options.min_live,
   )
   var heading = "", is_log_whole = true
   if options.simulate {

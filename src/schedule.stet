@@ -1,6 +1,6 @@
 // The sample queue, and what each detector is doing. It decides every step, and uses no ports.
 // Samples and detectors are known by their positions in their lists.
-import ./inputs { CountingTime, Name, RestCount, Sample }
+import ./inputs { CountingTime, Name, RestCount, Sample, WholeSeconds }
 import ./progress { Count, Progress, gains, is_judged_once }
 import ./statistics { Reading, Tally }
 
@@ -277,6 +277,7 @@ pub fn Schedule.new(
   slice_seconds: CountingTime,
   max_rests: RestCount = default_max_rests,
   uses_limits: Bool = false,
+  min_live_seconds: WholeSeconds = 0,
 ) -> Schedule {
   claim result.jobs.size == samples.size and result.stations.size == detectors.size
   claim every sample, job in result.jobs {
@@ -302,7 +303,9 @@ pub fn Schedule.new(
   claim result.max_rests == max_rests and result.uses_limits == uses_limits
 
   Schedule {
-    jobs: samples.map(sample => Job { progress: Progress(sample, slice_seconds, uses_limits) }),
+    jobs: samples.map(sample => Job {
+      progress: Progress(sample, slice_seconds, uses_limits, min_live_seconds),
+    }),
     stations: detectors.map(((name, listed_rate)) => Station { name, listed_rate }),
     max_rests,
     uses_limits,
