@@ -121,6 +121,7 @@ fn count_vials(
   max_rests: Int = default_max_rests,
   limit_cps: F64? = none,
   silent_count: Int = 0,  // The first few detectors answer, but count nothing.
+  min_live_seconds: Int = 0,
 ) -> Schedule {
   samples = Vial.all.map(it => Sample {
     name: it.name,
@@ -130,7 +131,8 @@ fn count_vials(
   })
 
   detectors = List.filled_by(detector_count, at => (Name("D{at}"), F64(at + 1)))
-  var schedule = Schedule(samples, detectors, 60, max_rests, uses_limits: limit_cps is not none)
+  var schedule =
+    Schedule(samples, detectors, 60, max_rests, limit_cps is not none, min_live_seconds)
   always(
     () => Bench.is_sound(),
     () => run(
@@ -313,6 +315,34 @@ test "whichever detectors fail or count nothing, no active sample passes as belo
     Vial.all.filter(vial => schedule.jobs[Int(vial)].progress.verdict() is some(:below_limit))
   expect passed.all(vial => vial is :blank)
   if silent_count >= detector_count { expect passed.is_empty() }
+}
+
+// The blank's cap of 100 s is too short for most of these.
+type MinLive = Int where 0 <= it <= 150
+
+test "however the detectors fail, no sample passes on less than the least live time" (
+  mishaps: List<Mishap>,
+  detector_count: DetectorCount,
+  min_live_seconds: MinLive,
+) with Bench = FakeBench { mishaps } {
+  limit_cps = each(none, some(2.0))
+  schedule = count_vials(detector_count, limit_cps: limit_cps, min_live_seconds: min_live_seconds)
+  expect_books_balance(schedule)
+  expect_nothing_neglected(schedule)
+
+  rows = report.text(schedule).lines()[1..].map(line => "{line}")
+  for vial in Vial.all {
+    row = rows[Int(vial)]
+    counts = Bench.books().delivered
+      .filter(it => it.order.sample_name == vial.name and it.order.count.subject is :sample)
+    has_its_time = counts.sum(it => it.reading.live_time.ms()) >= 1000 * min_live_seconds
+    if row.ends_with("reached target") or row.ends_with("below limit") { expect has_its_time }
+
+    // The hot vial's first count meets its target, so only the time can hold it back.
+    if vial is :hot and has_its_time and not counts.is_empty() {
+      expect row.ends_with("reached target")
+    }
+  }
 }
 
 type FewRests = Int where 0 <= it <= 4

@@ -44,3 +44,9 @@ sed 's/,0.5,/,1,/' detectors.csv > noisier.csv
 expect_exit 0 "$PROGRAM" samples.csv noisier.csv --simulate --limits
 [ "$(grep -c ' yes .*reached target$' out)" = 1800 ]
 [ "$(grep -c ' no .*below limit$' out)" -ge 160 ]
+
+# With a least live time, every sample has that much in the ninth column, "Sample live s".
+expect_exit 0 "$PROGRAM" samples.csv noisier.csv --simulate --limits --min-live 400
+[ "$(grep -c ' yes .*reached target$' out)" = 1800 ]
+[ "$(grep -c ' no .*below limit$' out)" -ge 160 ]
+[ "$(awk '/^s[0-9]/ && $9 >= 400' out | wc -l)" = 2000 ]
