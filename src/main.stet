@@ -144,6 +144,15 @@ fn run(options: Options) -> u8 {
       and min_live_seconds == options.min_live
   }
 
+  // No result that's reported has to be counted again for want of live time.
+  claim before report.text(final) {
+    every job in final.jobs {
+      if job.progress.verdict() is some(:reached_target | :below_limit) {
+        job.progress.is_counted_for(options.min_live)
+      }
+    }
+  }
+
   // A script can take the exit code 0 to mean that every sample was finished, and has a net rate
   // whose background isn't in doubt.
   claim if succeeds and result == 0 {

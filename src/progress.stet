@@ -24,6 +24,9 @@ pub type Progress {
   claim @spent_seconds >= 0 and @rest_of_slice.sample >= 0 and @rest_of_slice.background >= 0
   claim @spent_seconds + @rest_of_slice.sample + @rest_of_slice.background <= @sample.cap_seconds
 
+  // A least live time of 0 holds no sample back.
+  claim @is_counted_for(0)
+
   // Once it has a detector, a sample with time left always has a count planned.
   claim if not @tallies.is_empty() and @spent_seconds < @sample.cap_seconds {
     @rest_of_slice.sample + @rest_of_slice.background > 0
@@ -42,7 +45,10 @@ pub type Progress {
     identical(@sample, old @sample) and @slice_seconds == old @slice_seconds
   }
 
-  claim every method { @uses_limits == old @uses_limits }
+  claim every method {
+    @uses_limits == old @uses_limits and @min_live_seconds == old @min_live_seconds
+  }
+
   claim every method except [record] { @was_judged_detected == old @was_judged_detected }
 
 // Whether what's planned is the two shares of a whole slice. Only the cap can make that shorter.

@@ -56,6 +56,11 @@ fn row(schedule: Schedule, progress: Progress) -> List<Text> {
   // No sample passes for finished without a net rate.
   claim if progress.estimate() is none { result.last() == "unfinished" }
 
+  // Nor does one pass with less than the least live time.
+  claim if result.last() == "reached target" or result.last() == "below limit" {
+    progress.is_counted_for(progress.min_live_seconds)
+  }
+
   tallies = progress.tallies
   var detectors = List<Text>()
   for tally in tallies {

@@ -143,12 +143,13 @@ pub type Schedule {
   }
   claim every job in @jobs { job.progress.uses_limits == @uses_limits }
 
-  // The samples and the length of their slices stay as they were asked for.
+  // The samples, the length of their slices and their least live time stay as they were asked for.
   claim every method {
     every sample, job in @jobs {
       earlier = (old @jobs)[sample].progress
       identical(job.progress.sample, earlier.sample)
         and job.progress.slice_seconds == earlier.slice_seconds
+        and job.progress.min_live_seconds == earlier.min_live_seconds
     }
   }
 
@@ -283,6 +284,7 @@ pub fn Schedule.new(
   claim every sample, job in result.jobs {
     identical(job.progress.sample, samples[sample])
       and job.progress.slice_seconds == slice_seconds
+      and job.progress.min_live_seconds == min_live_seconds
       and job.progress.tallies.is_empty()
       and not job.progress.was_judged_detected
       and job.used_turns.is_empty()
