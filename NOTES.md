@@ -56,8 +56,6 @@ README.md gives the two figures, what makes a turn low, and when a sample is jud
 - A sample with no net rate has "-" for its decision level, its detection limit and Detected.
 
 ## With `--min-live`
-- SECONDS is a whole number, 0 or more, and 0 by default. Anything else is refused.
-- The time is the sample's live time over all its turns, added up exactly, in microseconds. Dead time, background counts and aborted counts add nothing. Exactly that many seconds is enough.
-- Until a sample has that time, it doesn't reach its target and isn't judged against its `limit_cps`. What its figures were until then counts for nothing.
-- It has no say in how a slice is split, and shortens no count.
+README.md says what counts toward the time, and what waits for it.
+- A value that isn't a whole number, 0 or more, is refused, and so is one above 2⁶³ − 1.
 - A sample that hits its cap short of that time is listed under "Limit not met" only if its detection limit is above its `limit_cps`, like any other.
