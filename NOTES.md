@@ -1,9 +1,9 @@
 # Notes
 
 ## Open questions about the spec
-- **What if a cap runs out before a sample has its `--min-live`?** The ticket says that every sample is counted until it has that time, but doesn't name the cap, and rule 5 says that no count runs past one. Rule 5 is kept. The sample ends as "hit cap", however good its figures are, and the exit code can be 0. No run is refused for it, and only the "Sample live s" column shows that it's short. Should it be refused, warned of or listed?
+None is open.
 
-The owner has settled these as built: the protocol and its lack of a detector's identity, what a cap covers, equal efficiencies and the averaging, the listed backgrounds, the target's confidence, the even first slice, going on without a detector that can't be cleared at the start, and rewriting the log. README.md gives the limits that follow.
+The owner has settled these as built: the protocol and its lack of a detector's identity, what a cap covers, equal efficiencies and the averaging, the listed backgrounds, the target's confidence, the even first slice, going on without a detector that can't be cleared at the start, rewriting the log, and that a cap ends a sample that's short of `--min-live`, with no refusal, warning or extra line. README.md gives the limits that follow.
 
 ## Rules that must always hold
 1. Every count that was started is recorded with its live time and total counts, or aborted and discarded. Nothing is half-recorded.
