@@ -32,12 +32,15 @@ pub shared port Rack = FakeRack {
   sabotage,
   plan_outage,
   take_sabotage,
+  go_silent_after,
+  counts_in_place_of,
 }
 
 pub type FakeRack {
   chambers: List<Chamber> = List.filled(2, Chamber {}),
   planned: List<Sabotage> = [],
   outage: Outage? = none,
+  last_counts: List<Int>? = none,
 }
 
 pub fn FakeRack.new() -> FakeRack { FakeRack {} }
@@ -84,6 +87,13 @@ pub fn FakeRack.plan_outage(edit self, kind: OutageKind, length: Duration) {
   @outage = Outage { kind, length }
 }
 
+// The next counts give these totals, and all later ones give 0.
+pub fn FakeRack.go_silent_after(edit self, counts: [Int]) { @last_counts = counts.reversed() }
+
+pub fn FakeRack.counts_in_place_of(edit self, true_counts: Int) -> Int {
+  if edit @last_counts is some(left) { left.pop() else 0 } else { true_counts }
+}
+
 // What's sent in place of the right reply, or none if the command is spared.
 fn Outage.reply_to(edit self, line: Str, now: MonotonicTime) -> Text? {
   words = line.words().list()
@@ -113,7 +123,7 @@ fn answer(detector: Size, line: Str, mark: Int) -> Text {
   _ = tasks.sleep(1s * seconds)
   Rack.end(detector, mark)
   rate = background_rates[detector] + net_rate(words.get(3) else "")
-  "{words[0]} DONE {seconds} {rate * seconds}\n"
+  "{words[0]} DONE {seconds} {Rack.counts_in_place_of(rate * seconds)}\n"
 }
 
 fn converse(detector: Size, client: net.Conn) {
