@@ -4,7 +4,7 @@ import sim
 import ./inputs { Name, Sample }
 import ./report
 import ./schedule { default_max_rests }
-import ./statistics { Subject }
+import ./statistics { Subject, Tally }
 
 table Vial | net_rate: Int | cap_seconds: Int {
   hot      | 99            | 600
@@ -77,7 +77,7 @@ fn Outage.strike(self, detector: Size) {
   fail Fault { reason: "no power" }
 }
 
-data FakeInstrument { detector: Size, outage: Outage?, is_silent: Bool }
+data FakeInstrument { detector: Size, outage: Outage?, silent_from: MonotonicTime? }
 
 fn next_mishap(place: Str) -> Mishap { Bench.next_mishap(sim.should_fail(place)) }
 
@@ -107,7 +107,8 @@ FakeInstrument is Instrument {
 
     vial = Vial.from_name(order.sample_name) else panic("only vials are listed")
     rate = 1 + @detector + if order.count.subject is :sample { vial.net_rate } else { 0 }
-    counts = if @is_silent { 0 } else { rate * order.count.seconds }
+    is_silent = @silent_from is some(from) and Clock.monotonic() >= from
+    counts = if is_silent { 0 } else { rate * order.count.seconds }
     reading = Reading { live_time: preset, counts }
     Bench.end(Delivered { detector: @detector, order, reading })
     reading
@@ -121,6 +122,7 @@ fn count_vials(
   max_rests: Int = default_max_rests,
   limit_cps: F64? = none,
   silent_count: Int = 0,  // The first few detectors answer, but count nothing.
+  silent_after: Duration = 0s,
   min_live_seconds: Int = 0,
 ) -> Schedule {
   samples = Vial.all.map(it => Sample {
@@ -133,11 +135,16 @@ fn count_vials(
   detectors = List.filled_by(detector_count, at => (Name("D{at}"), F64(at + 1)))
   var schedule =
     Schedule(samples, detectors, 60, max_rests, limit_cps is not none, min_live_seconds)
+  silent_from = Clock.monotonic() + silent_after
   always(
     () => Bench.is_sound(),
     () => run(
       edit schedule,
-      detector => FakeInstrument { detector, outage, is_silent: detector < silent_count },
+      detector => FakeInstrument {
+        detector,
+        outage,
+        silent_from: if detector < silent_count { silent_from } else { none },
+      },
       _ => if time_to_log > 0s { expect tasks.sleep(time_to_log) is :woke },
     ),
   )
@@ -341,6 +348,47 @@ test "however the detectors fail, no sample passes on less than the least live t
     // The hot vial's first count meets its target, so only the time can hold it back.
     if vial is :hot and has_its_time and not counts.is_empty() {
       expect row.ends_with("reached target")
+    }
+  }
+}
+
+// The time in a turn that gave no counts. Every detector is listed at 1 cps or more.
+fn lost_seconds(turn: Tally, vial: Vial) -> i128 {
+  rate = 1 + turn.detector
+  turn.background.seconds
+    - turn.background.counts / rate
+    + turn.sample.seconds
+    - turn.sample.counts / (rate + vial.net_rate)
+}
+
+test "whenever detectors go silent, a net rate with half a minute of that neither passes nor hides" (
+  mishaps: List<Mishap>,
+  detector_count: DetectorCount,
+  silent_count: SilentCount,
+  second: CountingSecond,
+  min_live_seconds: MinLive,
+) with Bench = FakeBench { mishaps } {
+  schedule = count_vials(
+    detector_count,
+    limit_cps: each(none, some(2.0)),
+    silent_count: silent_count,
+    silent_after: 1s * second,
+    min_live_seconds: min_live_seconds,
+  )
+  expect_books_balance(schedule)
+  expect_nothing_neglected(schedule)
+
+  text = report.text(schedule)
+  lines = text.lines()
+  listed = lines.first_where(line => line.starts_with("Detector went silent: ")) else ""
+  for vial in Vial.all {
+    turns = schedule.jobs[Int(vial)].progress.tallies.filter(turn => turn.sample.seconds > 0)
+    if turns.all(turn => lost_seconds(turn, vial) == 0) { expect not listed.contains(vial.name) }
+    if turns.any(turn => lost_seconds(turn, vial) >= 30) {
+      row = lines[1 + Int(vial)]
+      expect not row.ends_with("reached target") and not row.ends_with("below limit")
+      expect row.contains(" ? ") == schedule.uses_limits
+      expect listed.contains(vial.name) and not report.is_all_well(schedule)
     }
   }
 }

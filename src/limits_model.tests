@@ -1,11 +1,14 @@
-// Compares a sample's progress with a plain model of --limits and --min-live, which shares no code
-// with it.
+// Compares a sample's progress with a plain model of --limits, --min-live and silent turns, which
+// shares no code with it.
 import ./inputs { Sample }
 import ./progress { Progress, Verdict }
-import ./statistics { Reading }
+import ./statistics { Reading, Subject }
+
+data Recorded { subject: Subject, counts: F64, live: F64 }
 
 data Turn {
   listed_rate: F64,
+  history: List<Recorded> = [],
   sample_counts: F64 = 0.0,
   sample_live: F64 = 0.0,
   background_counts: F64 = 0.0,
@@ -15,6 +18,34 @@ data Turn {
 fn Turn.prediction(self) -> F64 { @listed_rate * @background_live }
 
 fn Turn.is_low(self) -> Bool { 10.0 * @background_counts < @prediction() }
+
+// The rate that's due after these counts, as counts and seconds.
+fn Turn.rate_after(self, earlier: [Recorded], subject: Subject) -> (F64, F64) {
+  own = earlier.filter(it => it.subject == subject)
+  counts = own.sum(it => it.counts)
+  if counts >= 30.0 { (counts, own.sum(it => it.live)) } else { (@listed_rate, 1.0) }
+}
+
+// Nothing is divided, and the test's numbers are small multiples of an eighth, so this is exact.
+fn Turn.is_silent(self) -> Bool {
+  for start in 0..@history.size {
+    if start > 0 and @history[start - 1].counts == 0.0 { continue }
+    (sample_counts, sample_live) = @rate_after(@history[..start], :sample)
+    (background_counts, background_live) = @rate_after(@history[..start], :background)
+    var due = 0.0
+    for count in @history[start..] {
+      if count.counts > 0.0 { break }
+      due += count.live * match count.subject {
+        :sample => sample_counts * background_live
+        :background => background_counts * sample_live
+      }
+    }
+
+    if due >= 30.0 * sample_live * background_live { return true }
+  }
+
+  false
+}
 
 data Figures { net_rate: F64, uncertainty: F64, decision_level: F64, detection_limit: F64 }
 
@@ -39,6 +70,7 @@ fn figures(turns: [Turn]) -> Figures {
 
 data Model {
   sample: Sample,
+  uses_limits: Bool,
   min_live: Int,
   turns: List<Turn> = [],
   seconds: Int = 0,
@@ -52,6 +84,12 @@ fn Model.whole_turns(self) -> List<Turn> {
 
 fn Model.add(edit self, count: progress.Count, reading: Reading) {
   edit turn = @turns[@turns.size - 1]
+  turn.history.push(Recorded {
+    subject: count.subject,
+    counts: F64(reading.counts),
+    live: reading.live_time.float_seconds(),
+  })
+
   if count.subject is :sample {
     turn.sample_counts += F64(reading.counts)
     turn.sample_live += reading.live_time.float_seconds()
@@ -67,12 +105,13 @@ fn Model.add(edit self, count: progress.Count, reading: Reading) {
   }
 
   if whole.is_empty() or @turns.sum(it => it.sample_live) < F64(@min_live) { return }
+  if whole.any(it => it.is_silent()) { return }
 
   now = figures(whole)
   is_detected = now.net_rate > now.decision_level
-  if is_detected and now.uncertainty <= now.net_rate * @sample.target_percent / 100.0 {
-    @verdict = :reached_target
-  }
+  is_precise = now.uncertainty <= now.net_rate * @sample.target_percent / 100.0
+  if is_precise and (is_detected or not @uses_limits) { @verdict = :reached_target }
+  if not @uses_limits { return }
 
   limit = @sample.limit_cps else return
   if @was_judged or now.detection_limit > limit or whole.any(it => it.is_low()) { return }
@@ -89,7 +128,14 @@ table Listing | rate: F64 {
 
 type Counts = Int where 0 <= it <= 60
 type DeadQuarters = Int where 0 <= it <= 3
-data Step { counts: Counts, dead_quarters: DeadQuarters, listing: Listing, moves: (Bool, Bool) }
+
+data Step {
+  counts: Counts,
+  dead_quarters: DeadQuarters,
+  listing: Listing,
+  moves: (Bool, Bool),
+  may_be_lost: Bool,
+}
 
 fn is_close(one: F64, other: F64) -> Bool { (one - other).abs() <= 1e-12 * other }
 
@@ -104,8 +150,10 @@ test "a sample's figures and result agree with a plain model's, after every coun
   }
 
   min_live = each(0, 30, 100)
-  var real = Progress(sample, 60, uses_limits: true, min_live_seconds: min_live)
-  var model = Model { sample, min_live }
+  uses_limits = each(true, false)
+  loses_counts = each(false, true)
+  var real = Progress(sample, 60, uses_limits, min_live)
+  var model = Model { sample, uses_limits, min_live }
   for step in steps {
     if model.verdict is not none { break }
     if model.turns.is_empty() or step.moves == (true, true) {
@@ -115,12 +163,14 @@ test "a sample's figures and result agree with a plain model's, after every coun
 
     count = real.next_count()
     live_time = 250ms * count.seconds * (4 - step.dead_quarters)
-    reading = Reading { live_time, counts: step.counts }
+    counts = if loses_counts and step.may_be_lost { 0 } else { step.counts }
+    reading = Reading { live_time, counts }
     real.record(reading)
     model.add(count, reading)
 
     whole = model.whole_turns()
-    expect real.verdict() == model.verdict and (real.detection() is none) == whole.is_empty()
+    expect real.verdict() == model.verdict
+    expect (real.detection() is none) == (whole.is_empty() or not uses_limits)
     found = real.detection() else continue
     expected = figures(whole)
     expect is_close(found.decision_level, expected.decision_level)
