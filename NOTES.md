@@ -20,6 +20,7 @@ The owner has settled these as built: the protocol and its lack of a detector's 
 12. Without `--limits`, `limit_cps` is ignored, and detection changes no answer.
 13. No sample is reported as "reached target" or "below limit" with less sample live time than `--min-live`.
 14. Without `--min-live`, or with 0, the least counting time changes no answer.
+15. A sample with a silent turn in its net rate is never "reached target" or "below limit", and its run never has exit code 0.
 
 ## Other rules
 - A detector takes the first queued sample, in the list's order, that has used no turn on it, or else the first that has used one. Unless that detector fails, the sample stays there until it's done.
@@ -45,6 +46,13 @@ The owner has settled these as built: the protocol and its lack of a detector's 
 - An existing log is added to, by replacing the whole file for each row, so that it never holds half of one. If a row can't be saved, counting goes on. A log can't be one of the lists or the file that the report or the warnings go to, or be used with `--simulate`.
 - A run can't be resumed. After a crash, the log has the counts that had ended.
 
+## Silent turns
+README.md says what makes a turn silent, and what follows.
+- A stretch that was due exactly 30 makes its turn silent, however the arithmetic rounds.
+- A silent turn that counted only backgrounds isn't in the net rate, and has no effect.
+- A silent detector stays in service, keeps its sample and gets no warning.
+- "Detector went silent" comes after the place of "Background too low", and names its samples in the list's order, whatever their results. A sample can be in both lines. One with a silent turn in its net rate is never under "Limit not met".
+
 ## With `--limits`
 README.md gives the two figures, what makes a turn low, and when a sample is judged.
 - Every comparison uses unrounded values. A background of exactly a tenth of its prediction isn't low.
@@ -52,7 +60,7 @@ README.md gives the two figures, what makes a turn low, and when a sample is jud
 - A `limit_cps` that's neither blank nor a finite number above 0 is refused.
 - A sample may be judged after a background count as well as a sample count, and is "below limit" even if that count used up its cap.
 - A sample that was judged to be detected is never judged again, on any detector. Its Detected column still follows all of its counting, so it may end as "no".
-- Detected is "?" only if the turn that's low has a prediction of 10 counts or more by itself. "Background too low" lists every such sample, whatever its result.
+- A low turn makes Detected "?" only if it has a prediction of 10 counts or more by itself. "Background too low" lists every such sample, whatever its result.
 - A sample with no net rate has "-" for its decision level, its detection limit and Detected.
 
 ## With `--min-live`

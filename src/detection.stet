@@ -35,7 +35,7 @@ fn blank_variance(turn: Tally) -> F64 {
 }
 
 // Whether a turn in the net rate had no background counts, on a detector that's listed with some.
-pub spec fn has_silent_turn(tallies: [Tally]) -> Bool {
+pub spec fn has_empty_background(tallies: [Tally]) -> Bool {
   any turn in tallies {
     turn.sample.live_time > 0s
       and turn.background.live_time > 0s
@@ -51,7 +51,7 @@ pub fn assess(tallies: [Tally]) -> Detection? {
     found.is_detected == (estimate.net_rate > found.decision_level)
   }
 
-  claim if result is some(found) and has_silent_turn(tallies) { found.has_low_turn }
+  claim if result is some(found) and has_empty_background(tallies) { found.has_low_turn }
 
   estimate = try statistics.estimate(tallies)
   turns = statistics.usable_turns(tallies)

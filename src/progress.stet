@@ -1,6 +1,7 @@
 // One sample's counting: what has been recorded, which count comes next, and when to stop.
 import ./detection { Detection }
 import ./inputs { CountingTime, Sample, WholeSeconds }
+import ./silence
 import ./slices { Split }
 import ./statistics { Estimate, Reading, Subject, Tally }
 
@@ -84,6 +85,7 @@ pub spec fn is_judged_once(before: Progress, after: Progress) -> Bool {
   after.was_judged_detected
     == (before.was_judged_detected
       or (after.is_counted_for(after.min_live_seconds)
+        and not after.has_silent_turn()
         and after.meets_limit()
         and after.is_above_decision_level()))
 }
@@ -106,6 +108,11 @@ pub fn Progress.detection(self) -> Detection? {
 
 pub fn Progress.is_in_doubt(self) -> Bool { @detection() is some(found) and found.is_in_doubt }
 
+// Whether its net rate takes in a turn in which the detector went silent.
+pub fn Progress.has_silent_turn(self) -> Bool {
+  @tallies.any(turn => turn.is_silent and turn.is_in_net_rate())
+}
+
 fn Progress.is_detected(self) -> Bool { @detection() is some(found) and found.is_detected }
 
 // Whole microseconds are added, since seconds as floats could fall just short of an exact tie.
@@ -116,6 +123,7 @@ fn Progress.has_min_live(self) -> Bool {
 
 fn Progress.meets_target(self) -> Bool {
   @has_min_live()
+    and not @has_silent_turn()
     and @estimate() is some(estimate)
     and estimate.meets(@sample.target_percent)
     and (not @uses_limits or @is_detected())
@@ -126,6 +134,7 @@ fn Progress.meets_target(self) -> Bool {
 fn Progress.can_be_judged(self) -> Bool {
   not @was_judged_detected
     and @has_min_live()
+    and not @has_silent_turn()
     and @sample.limit_cps is some(limit)
     and @detection() is some(found)
     and found.detection_limit <= limit
@@ -136,17 +145,19 @@ fn Progress.can_be_judged(self) -> Bool {
 pub fn Progress.verdict(self) -> Verdict? {
   claim (result is some(:reached_target))
     == (@is_counted_for(@min_live_seconds)
+      and not @has_silent_turn()
       and statistics.estimate(@tallies) is some(estimate)
       and estimate.meets(@sample.target_percent)
       and (not @uses_limits or @is_above_decision_level()))
   claim (result is some(:below_limit))
     == (@is_counted_for(@min_live_seconds)
+      and not @has_silent_turn()
       and @meets_limit()
       and not @is_above_decision_level()
       and not @was_judged_detected)
 
-  // A detector that counts nothing passes no sample.
-  claim if detection.has_silent_turn(@tallies) { result is not some(:below_limit) }
+  // A detector that counts nothing finds no sample below its limit.
+  claim if detection.has_empty_background(@tallies) { result is not some(:below_limit) }
 
   claim if result is some(:hit_cap | :no_rate) { @spent_seconds == @sample.cap_seconds }
   claim (result is some(:no_rate))
@@ -238,6 +249,7 @@ pub fn Progress.record(edit self, reading: Reading) {
     }
   }
 
+  silence.watch(edit tally, reading)
   @spent_seconds += count.seconds
   if @rest_of_slice.sample == 0 {
     slice = min(@slice_seconds, @sample.cap_seconds - @spent_seconds)

@@ -183,6 +183,40 @@ test "a detector that counts nothing passes no sample, however small its listed 
   expect progress.verdict() == :hit_cap
 }
 
+test "a silent turn keeps a sample from its target, even once it's on a working detector" {
+  var progress = started(5.0, 3600)
+  progress.record_first_slice(30, 0)
+  if each(false, true) { progress.move_to(1, 1.0) }
+  _ = progress.count_to_end(8)
+  expect progress.estimate() is some(estimate) and estimate.meets(5.0)
+  expect progress.verdict() == :hit_cap and progress.has_silent_turn()
+}
+
+test "a sample with a silent turn isn't judged, though its background isn't low" {
+  var progress = limited(100.0)
+  progress.record_first_slice(30, 0)
+  _ = progress.count_to_end(each(0, 1))
+  expect progress.verdict() == :hit_cap and not progress.was_judged_detected
+}
+
+test "a silent turn that isn't in the net rate holds nothing back" {
+  var progress = started(5.0, 3600)
+  progress.record(Reading { live_time: 30s, counts: 0 })
+  progress.move_to(1, 1.0)
+  _ = progress.count_to_end(8)
+  expect progress.tallies[0].is_silent and progress.verdict() == :reached_target
+}
+
+test "a stretch ends with its turn" {
+  var progress = started(5.0, 3600)
+  for _ in 0..2 {
+    for _ in 0..2 { progress.record(Reading { live_time: 10s, counts: 0 }) }
+    progress.move_to(0, 1.0)
+  }
+
+  expect not progress.has_silent_turn()
+}
+
 // One slice is enough for its target at a net rate of 8 cps, and for a limit of 2 cps.
 fn timed(min_live_seconds: Int, limit_cps: F64? = none, cap_seconds: Int = 600) -> Progress {
   sample = Sample { name: "s", target_percent: 10.0, cap_seconds, limit_cps }

@@ -27,11 +27,17 @@ fn estimate_cells(estimate: Estimate) -> List<Text> {
   [estimate.net_rate.to_fixed(places), estimate.uncertainty.to_fixed(places), percent else "-"]
 }
 
-fn detection_cells(found: Detection) -> List<Text> {
+fn detection_cells(found: Detection, has_silent_turn: Bool) -> List<Text> {
   [
     found.decision_level.to_fixed(places_for(found.decision_level)),
     found.detection_limit.to_fixed(places_for(found.detection_limit)),
-    if found.is_in_doubt { "?" } else if found.is_detected { "yes" } else { "no" },
+    if found.is_in_doubt or has_silent_turn {
+      "?"
+    } else if found.is_detected {
+      "yes"
+    } else {
+      "no"
+    },
   ]
 }
 
@@ -73,7 +79,8 @@ fn row(schedule: Schedule, progress: Progress) -> List<Text> {
   cells.append(progress.estimate().map(estimate => estimate_cells(estimate)) else ["-", "-", "-"])
   cells.push("{progress.sample.target_percent}")
   if progress.uses_limits {
-    cells.append(progress.detection().map(found => detection_cells(found)) else ["-", "-", "-"])
+    shown = progress.detection().map(found => detection_cells(found, progress.has_silent_turn()))
+    cells.append(shown else ["-", "-", "-"])
   }
 
   cells.append([
@@ -89,13 +96,14 @@ fn sample_names(schedule: Schedule, is_listed: fn(Job) -> Bool) -> List<Text> {
   schedule.jobs.filter(is_listed).map(job => "{job.progress.sample.name}")
 }
 
-// A sample that's detected needs no limit, and one that's in doubt has a line of its own.
+// A sample that's detected needs no limit, and one that's shown as "?" has a line of its own.
 fn missed_its_limit(progress: Progress) -> Bool {
   progress.verdict() is some(:hit_cap)
     and progress.sample.limit_cps is some(limit)
     and progress.detection() is some(found)
     and not found.is_detected
     and not found.is_in_doubt
+    and not progress.has_silent_turn()
     and found.detection_limit > limit
 }
 
@@ -108,6 +116,9 @@ fn summary(schedule: Schedule) -> Text {
 
   in_doubt = sample_names(schedule, job => job.progress.is_in_doubt())
   if not in_doubt.is_empty() { text.add("Background too low: {in_doubt.join(", ")}\n") }
+
+  silent = sample_names(schedule, job => job.progress.has_silent_turn())
+  if not silent.is_empty() { text.add("Detector went silent: {silent.join(", ")}\n") }
 
   unfinished = sample_names(schedule, job => job.progress.is_unfinished())
   if not unfinished.is_empty() {
@@ -144,8 +155,12 @@ pub fn text(schedule: Schedule) -> Text {
   "{results}\n{summary(schedule)}"
 }
 
-// Whether every sample is finished and not in doubt, and every detector is in working order.
+fn is_trusted(progress: Progress) -> Bool {
+  not progress.is_unfinished() and not progress.is_in_doubt() and not progress.has_silent_turn()
+}
+
+// Whether every sample has a result that can be trusted, and every detector is in working order.
 pub fn is_all_well(schedule: Schedule) -> Bool {
-  schedule.jobs.all(job => not job.progress.is_unfinished() and not job.progress.is_in_doubt())
+  schedule.jobs.all(job => is_trusted(job.progress))
     and schedule.stations.all(station => station.activity is not :out_of_service)
 }

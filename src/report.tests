@@ -72,6 +72,7 @@ test "with limits, the report says what was detected, and which backgrounds were
 
     Hit the time cap: blank
     Background too low: silent, halfway
+    Detector went silent: halfway
     Unfinished when the run was stopped: halfway, later
     Counts: 10 started, 10 recorded, 0 aborted
 
@@ -84,6 +85,7 @@ test "a limit is listed as not met only for a sample that hit its cap with a pla
     ("silent", 0.01, 0, 0),
     ("short", 0.01, 50, 50),
     ("active", 0.01, 50, 100),
+    ("fading", 0.01, 50, 0),
     ("met", 1.0, 50, 50),
     ("shorter", 0.001, 50, 40),
   ]
@@ -106,13 +108,26 @@ test "a limit is listed as not met only for a sample that hit its cap with a pla
   for _ in 0..2 { schedule.count(0, 100s, 50) }
   schedule.stop()
   expect summary(schedule) == """
-    Hit the time cap: silent, short, active, shorter
+    Hit the time cap: silent, short, active, fading, shorter
     Limit not met: short, shorter
     Background too low: silent
+    Detector went silent: silent, fading
     Unfinished when the run was stopped: stopped
-    Counts: 12 started, 12 recorded, 0 aborted
+    Counts: 14 started, 14 recorded, 0 aborted
 
     """
+}
+
+test "an aborted count doesn't end a stretch" {
+  var schedule =
+    Schedule([Sample { name: "s", target_percent: 1.0, cap_seconds: 60 }], [("A", 0.5)], 60)
+  schedule.clear(0)
+  schedule.count(0, 30s, 0)
+  expect schedule.next_step(0) is :count(_)
+  schedule.abort(0)
+  schedule.clear(0)
+  schedule.count(0, 30s, 0)
+  expect summary(schedule).contains("\nDetector went silent: s\n") and not is_all_well(schedule)
 }
 
 test "a rate is shown to two digits of its uncertainty" {

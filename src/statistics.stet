@@ -8,12 +8,16 @@ pub data Reading { live_time: Duration, counts: Int } where live_time > 0s and c
 // The sum of several counts. `seconds` is their preset time, which includes dead time.
 pub data Total { seconds: Int = 0, live_time: Duration = 0s, counts: i128 = 0 }
 
+pub data LiveTimes { sample: Duration = 0s, background: Duration = 0s }
+
 // All that one detector has recorded for one sample, in one turn.
 pub data Tally {
   detector: Size,
   listed_rate: F64,  // That detector's usual background, from the list.
   sample: Total = Total {},
   background: Total = Total {},
+  before_stretch: LiveTimes = LiveTimes {},  // As they were after the last count that wasn't 0.
+  is_silent: Bool = false,
 }
 
 // Both are in counts per second. The uncertainty is one standard deviation.
@@ -41,9 +45,10 @@ fn Total.rate(self) -> F64 { F64(@counts) / @live_time.float_seconds() }
 
 pub fn Total.rate_variance(self) -> F64 { @count_variance() / @live_time.float_seconds().powi(2) }
 
-// The turns that make up the net rate.
+pub fn Tally.is_in_net_rate(self) -> Bool { not @sample.is_empty() and not @background.is_empty() }
+
 pub fn usable_turns(tallies: [Tally]) -> List<Tally> {
-  tallies.filter(tally => not tally.sample.is_empty() and not tally.background.is_empty())
+  tallies.filter(tally => tally.is_in_net_rate())
 }
 
 // Returns none if no turn has counted both the sample and its background.
