@@ -110,6 +110,10 @@ pub fn Progress.is_in_doubt(self) -> Bool { @detection() is some(found) and foun
 
 // Whether its net rate takes in a turn in which the detector went silent.
 pub fn Progress.has_silent_turn(self) -> Bool {
+  claim result == any turn in @tallies {
+    turn.is_silent and turn.sample.live_time != 0s and turn.background.live_time != 0s
+  }
+
   @tallies.any(turn => turn.is_silent and turn.is_in_net_rate())
 }
 
@@ -220,12 +224,18 @@ pub spec fn gains(before: Tally, after: Tally, count: Count, reading: Reading) -
     and identical(after.listed_rate, before.listed_rate)
 }
 
+// Whether a turn that was silent still is, and one that wasn't became so only by a count of 0.
+pub spec fn keeps_silence(before: Tally, after: Tally, reading: Reading) -> Bool {
+  if before.is_silent { after.is_silent } else { reading.counts == 0 or not after.is_silent }
+}
+
 // Records the reading of `next_count`.
 pub fn Progress.record(edit self, reading: Reading) {
   require not @tallies.is_empty() and @spent_seconds < @sample.cap_seconds
   spec last = (old @tallies).size - 1
   claim @tallies.size == last + 1 and identical(@tallies[..last], (old @tallies)[..last])
   claim gains((old @tallies)[last], @tallies[last], (old self).next_count(), reading)
+  claim keeps_silence((old @tallies)[last], @tallies[last], reading)
   claim is_judged_once(old self, self)
 
   // The sample's share follows the background's, and the next slice begins once both are counted.

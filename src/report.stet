@@ -67,6 +67,11 @@ fn row(schedule: Schedule, progress: Progress) -> List<Text> {
     progress.is_counted_for(progress.min_live_seconds)
   }
 
+  // Nor with a silent turn in its net rate.
+  claim if progress.has_silent_turn() {
+    result.last() != "reached target" and result.last() != "below limit"
+  }
+
   tallies = progress.tallies
   var detectors = List<Text>()
   for tally in tallies {

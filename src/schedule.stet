@@ -1,7 +1,7 @@
 // The sample queue, and what each detector is doing. It decides every step, and uses no ports.
 // Samples and detectors are known by their positions in their lists.
 import ./inputs { CountingTime, Name, RestCount, Sample, WholeSeconds }
-import ./progress { Count, Progress, gains, is_judged_once }
+import ./progress { Count, Progress, gains, is_judged_once, keeps_silence }
 import ./statistics { Reading, Tally }
 
 // After this many aborted counts in a row, a detector gives up its sample, since the fault may be
@@ -487,6 +487,7 @@ pub fn Schedule.record(edit self, detector: Size, reading: Reading) {
       job.progress.tallies.size == last + 1
         and identical(job.progress.tallies[..last], earlier.tallies[..last])
         and gains(earlier.tallies[last], job.progress.tallies[last], earlier.next_count(), reading)
+        and keeps_silence(earlier.tallies[last], job.progress.tallies[last], reading)
         and is_judged_once(earlier, job.progress)
     } else {
       identical(job.progress, earlier)
