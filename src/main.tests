@@ -60,6 +60,47 @@ test "a bad detector list is refused" with scenarios {
   })
 }
 
+const note_header = "name,target_percent,cap_seconds,expected_cps,note"
+const line_break = "a cell holds a line break, or a quote isn't closed"
+
+test "ditto marks don't join two rows of either list" with scenarios {
+  with_lab(() => {
+    expect_refusal(
+      "detectors.csv",
+      "name,background_cps,address,room\r\nA,0,127.0.0.1:7001,\"\r\nB,0,127.0.0.1:7002,\"\r\n",
+      "{line_break}, on line 2",
+    )
+    expect_refusal(
+      "samples.csv",
+      "{note_header}\na,5,600,0,river\nb,5,600,0,\"\nc,5,600,0,\"\nd,5,600,0,well\n",
+      "{line_break}, on line 3",
+    )
+    expect Rack.commands(0).is_empty()
+  })
+}
+
+test "a quoted cell on one line may hold commas and quotes" with scenarios {
+  with_lab(() => {
+    rows = [`a,5,60,0,"river, upstream"`, `b,5,60,0,""""`, `c,5,60,0,"2"" planchet"`]
+    write_file("samples.csv", "{note_header}\r\n{rows.join("\r\n")}\r\n")
+    write_file("detectors.csv", "{detector_header}A,0,127.0.0.1:9001\n")
+    expect count("--simulate") == CommandResult {
+      stdout: """
+        SIMULATED: these are not measurements.
+
+        Sample  Net cps  ± cps  ± %  Target %  Sample live s  Background live s  Detector  Result
+        a         0.000  0.047    -         5           30.0               30.0  A         hit cap
+        b         0.000  0.047    -         5           30.0               30.0  A         hit cap
+        c         0.000  0.047    -         5           30.0               30.0  A         hit cap
+
+        Hit the time cap: a, b, c
+        Counts: 6 started, 6 recorded, 0 aborted
+
+        """,
+    }
+  })
+}
+
 fn count(options: Str = "") -> CommandResult {
   always(() => Rack.is_sound(), () => run_command("samples.csv detectors.csv {options}"))
 }
