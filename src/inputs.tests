@@ -19,3 +19,56 @@ test "--limits changes nothing in how the other columns are read" {
     each("", "a,5,60", "a,5,60,1", "a,5,60,", "a,5,60,-1", "a,0,60", " ,5,60", "a,5,60\nA,5,60")
   expect outcome("{header}\n{rows}", true) == outcome("{header}\n{rows}", false)
 }
+
+table Note     | cell: Str           | is_one_line: Bool {
+  blank        | ""                  | true
+  word         | "river"             | true
+  comma        | `"river, upstream"` | true
+  quoted_ditto | `""""`              | true
+  inches       | `"2"" planchet"`    | true
+  ditto        | `"`                 | false
+  left_open    | `"as above`         | false
+  with_lf      | "\"one\ntwo\""      | false
+  with_crlf    | "\"one\r\ntwo\""    | false
+  with_cr      | "\"one\rtwo\""      | false
+}
+
+// The same text serves as either list.
+fn names_read(text: Str, list: Str) -> Text {
+  names = match list {
+    "detectors" => decode<DetectorRow>(text).map(it => "{it.name}")
+    else => parse_samples(text, list == "samples with limits").map(it => "{it.name}")
+  } catch e {
+    return e.message
+  }
+
+  names.join(" ")
+}
+
+test "every line of a list is read as a row, or the first cell that leaves its line is refused" (
+  heading: Note,
+  first: (Note, Bool),
+  others: List<(Note, Bool)>,
+  is_note_first: Bool,
+) {
+  columns = "name,target_percent,cap_seconds,background_cps,address"
+  var lines: List<(Text, Note?)> = [(columns, heading)], names = List<Text>()
+  for at, (note, follows_a_gap) in [first] + others {
+    if follows_a_gap { lines.push(("", none)) }
+    lines.push(("n{at},5,60,1,host:{at + 1}", note))
+    names.push("n{at}")
+  }
+
+  typed = lines.map(((cells, note)) => match note {
+    some(it) => if is_note_first { "{it.cell},{cells}" } else { "{cells},{it.cell}" }
+    none => cells
+  })
+
+  ending = each("\n", "\r\n")
+  text = each("", "\u{feff}") + typed.join(ending) + each("", ending)
+  found = names_read(text, each("samples", "samples with limits", "detectors"))
+  match lines.find_where(((_, note)) => note is some(it) and not it.is_one_line) {
+    some(at) => expect found.ends_with(", on line {at + 1}")
+    none => expect found == names.join(" ")
+  }
+}
