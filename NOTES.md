@@ -21,6 +21,7 @@ The owner has settled these as built: the protocol and its lack of a detector's 
 13. No sample is reported as "reached target" or "below limit" with less sample live time than `--min-live`.
 14. Without `--min-live`, or with 0, the least counting time changes no answer.
 15. A sample with a silent turn in its net rate is never "reached target" or "below limit", and its run never has exit code 0.
+16. No run drops a sample or detector that's listed on its own line.
 
 ## Other rules
 - A detector takes the first queued sample, in the list's order, that has used no turn on it, or else the first that has used one. Unless that detector fails, the sample stays there until it's done.
@@ -32,6 +33,7 @@ The owner has settled these as built: the protocol and its lack of a detector's 
 - A sample that uses up its cap without a net rate gets no further count, and is reported as unfinished.
 - The report's live times cover every recorded count, including any that's left out of the net rate because its turn didn't count both the sample and the background.
 - A slice and a cap are whole seconds, and at least 2. A target is above 0% and at most 100%.
+- A line break in a cell is an LF or a CR, and headings are cells too. The refusal names the first line that has such a cell or an unclosed quote, ahead of any fault in the list's rows or columns.
 - An empty list is refused, and so is a name or an address that's listed twice, whatever its case. A real run also looks up each address once, at the start, and is refused if two lead to the same IP address and port. A name that can't be looked up then isn't compared.
 - No sample is started until every detector has been cleared, or has been put out of service.
 - A count is aborted if the detector reports a fault, hangs up, sends a bad reply, reports no live time or more than the preset, or is two minutes late. After a pause of ten seconds the detector is cleared, and the count is made again. So a fault that passes within twenty seconds costs no sample its turn.

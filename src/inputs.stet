@@ -45,7 +45,18 @@ fn is_name(text: Str) -> Bool {
   not text.is_blank() and not text.char_list().any(char => char.is_unsafe_to_print())
 }
 
+// A line that's wrong in some other way is left for `csv.decode` to refuse.
+fn has_broken_cell(line: Str) -> Bool {
+  rows = csv.rows(line, ',') catch e { return e.kind is :unclosed_quote }
+  rows.any(row => row.any(cell => cell.has('\r')))
+}
+
 fn decode<Row: csv.Csv + Owned>(text: Str) -> List<Row> {
+  // CSV lets a quoted cell span lines, so a ditto mark would swallow the rows down to the next one.
+  if text.lines().find_where(line => has_broken_cell(line)) is some(at) {
+    fail BadList { message: "a cell holds a line break, or a quote isn't closed, on line {at + 1}" }
+  }
+
   options = csv.RecordOptions { trim_cells: true, allow_missing: ["expected_cps", "limit_cps"] }
   csv.decode<Row>(text, ',', options) catch e { fail BadList { message: "{e}" } }
 }

@@ -6,6 +6,7 @@ import ./fake_detectors { FakeRack, OutageKind, Rack }
 
 const sample_header = "name,target_percent,cap_seconds\n"
 const detector_header = "name,background_cps,address\n"
+const line_break = "a cell holds a line break, or a quote isn't closed"
 
 with Rack = FakeRack.new()
 
@@ -37,8 +38,9 @@ test "a bad sample list is refused" with scenarios {
     expect_bad_samples("a,5,60\n A ,5,60", "the sample A is listed twice")
     expect_bad_samples("a,0,60", "target_percent: must be above 0 and at most 100, on line 2")
     expect_bad_samples("a,5,1", "cap_seconds: must be at least 2 seconds, on line 2")
+    expect_bad_samples("\"a\nCLEAR\",5,60", "{line_break}, on line 2")
     expect_bad_samples(
-      "\"a\nCLEAR\",5,60",
+      "a\u{1b}b,5,60",
       "name: must not be blank or hold a control character, on line 2",
     )
     expect_refusal("samples.csv", [0xff], "it isn't UTF-8 text")
@@ -61,7 +63,6 @@ test "a bad detector list is refused" with scenarios {
 }
 
 const note_header = "name,target_percent,cap_seconds,expected_cps,note"
-const line_break = "a cell holds a line break, or a quote isn't closed"
 
 test "ditto marks don't join two rows of either list" with scenarios {
   with_lab(() => {
