@@ -450,6 +450,56 @@ test "a limit_cps that isn't a finite number above 0 is refused" with scenarios 
   })
 }
 
+fn rehearse_heading(headings: Str, row: Str, options: Str) -> CommandResult {
+  write_file("samples.csv", "name,target_percent,cap_seconds,expected_cps,{headings}\n{row}\n")
+  write_file("detectors.csv", "{detector_header}A,0,127.0.0.1:7001\n")
+  count(options)
+}
+
+test "with --limits, a misspelled heading for the limits is refused" with scenarios {
+  heading = each("Limit_cps", "limit cps", "Detection LIMIT (cps)")
+  options = each("--simulate --limits", "--limits")
+  with_lab(() => {
+    expect rehearse_heading(heading, "Blank,5,3600,0,0.5", options) == CommandResult {
+      exit_code: 2,
+      stderr: "countq: samples.csv: no column is headed limit_cps, so the limits in \"{heading}\" would be ignored\n",
+    }
+
+    expect Rack.commands(0).is_empty()
+  })
+}
+
+test "such a heading is ignored without --limits, or beside limit_cps" with scenarios {
+  with_lab(() => {
+    expect rehearse_heading("limit cps", "Blank,5,120,0,0.5", "--simulate") == CommandResult {
+      stdout: """
+        SIMULATED: these are not measurements.
+
+        Sample  Net cps  ± cps  ± %  Target %  Sample live s  Background live s  Detector  Result
+        Blank     0.000  0.035    -         5           90.0               30.0  A         hit cap
+
+        Hit the time cap: Blank
+        Counts: 3 started, 3 recorded, 0 aborted
+
+        """,
+    }
+
+    row = "Blank,5,3600,0,0.5,8 pCi/L"
+    expect rehearse_heading("limit_cps,legal limit", row, "--simulate --limits") == CommandResult {
+      stdout: """
+        SIMULATED: these are not measurements.
+
+        Sample  Net cps  ± cps  ± %  Target %  Decision level  Detection limit  Detected  Sample live s  Background live s  Detector  Result
+        Blank     0.000  0.047    -         5           0.094             0.28        no           30.0               30.0  A         below limit
+
+        Hit the time cap: none
+        Counts: 2 started, 2 recorded, 0 aborted
+
+        """,
+    }
+  })
+}
+
 test "without --limits, limit_cps is ignored" with scenarios {
   with_lab(() => {
     expect rehearse_limits("Blank 1,5,120,0,0.5\nBlank 2,5,60,0,none\n", "") == CommandResult {
