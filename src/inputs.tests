@@ -72,3 +72,32 @@ test "every line of a list is read as a row, or the first cell that leaves its l
     none => expect found == names.join(" ")
   }
 }
+
+test "a column about limits is never ignored, unless limit_cps is there or --limits isn't" (
+  capitals: [Bool; 5],
+) {
+  var word = ""
+  for at, letter in "limit".char_list() {
+    word.add(if capitals[at] { "{letter}".upper_ascii() } else { "{letter}" })
+  }
+
+  before = each("", " ", "Detection ")
+  heading = before + word + each("", "_cps", "_cps\t", "_cps\u{c}", "_cps\u{a0}", " cps", "s")
+  quote = each("", "\"")
+  list = "note,name,target_percent,cap_seconds,{quote}{heading}{quote}\nlimit,a,5,60,0.5"
+  expect parse_samples(list, false).map(it => it.limit_cps) == [none]
+
+  samples = parse_samples(list, true) catch e {
+    expect e.message.contains(heading.trim()) and e.message.contains("limit_cps")
+    with_limits = list.replace("note,", " limit_cps ,").replace("\nlimit,", "\n2,")
+    expect parse_samples(with_limits, true).map(it => it.limit_cps) == [some(2.0)]
+    return
+  }
+
+  expect samples.map(it => it.limit_cps) == [some(0.5)]
+}
+
+test "only a heading can be taken for a misspelled limit_cps" {
+  list = "name,target_percent,cap_seconds,lim it\nlimit,5,60,limit"
+  expect parse_samples(list, true).map(it => it.limit_cps) == [none]
+}
