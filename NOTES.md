@@ -59,6 +59,7 @@ README.md says what makes a turn silent, and what follows.
 README.md gives the two figures, what makes a turn low, and when a sample is judged.
 - Every comparison uses unrounded values. A background of exactly a tenth of its prediction isn't low.
 - Only a turn that's in the net rate can be low, and it's held to its own detector's listed rate, even after the sample has moved.
+- Spaces and tabs around the heading `limit_cps` are allowed. The refusal of a misspelled one names every heading that contains "limit".
 - A `limit_cps` that's neither blank nor a finite number above 0 is refused.
 - A sample may be judged after a background count as well as a sample count, and is "below limit" even if that count used up its cap.
 - A sample that was judged to be detected is never judged again, on any detector. Its Detected column still follows all of its counting, so it may end as "no".

@@ -71,6 +71,21 @@ fn refuse_repeats(what: Str, names: [Text]) {
   }
 }
 
+// limit_cps is optional, so under any other spelling it would pass for an unused column.
+fn refuse_misspelled_limits(text: Str) {
+  reader = csv.named_reader(text, ',') catch e { fail BadList { message: "{e}" } }
+
+  // These are trimmed just as `decode` trims them.
+  headings = reader.names.map(name => "{name.trim_chars(ascii_set(" \t"))}")
+  suspects = headings.filter(heading => heading.lower_ascii().contains("limit"))
+  if suspects.is_empty() or suspects.has("limit_cps") { return }
+
+  named = suspects.map(heading => "\"{heading}\"").join(" or ")
+  fail BadList {
+    message: "no column is headed limit_cps, so the limits in {named} would be ignored",
+  }
+}
+
 pub fn parse_samples(text: Str, uses_limits: Bool) -> List<Sample> {
   samples = if uses_limits {
     decode<RowWithLimit>(text).map(row => Sample { ..row.sample.value, limit_cps: row.limit_cps })
@@ -78,6 +93,7 @@ pub fn parse_samples(text: Str, uses_limits: Bool) -> List<Sample> {
     decode<Sample>(text)
   }
 
+  if uses_limits { refuse_misspelled_limits(text) }
   if samples.is_empty() { fail BadList { message: "no samples are listed" } }
   refuse_repeats("sample", samples.map(sample => "{sample.name}"))
   samples

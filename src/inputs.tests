@@ -101,3 +101,6 @@ test "only a heading can be taken for a misspelled limit_cps" {
   list = "name,target_percent,cap_seconds,lim it\nlimit,5,60,limit"
   expect parse_samples(list, true).map(it => it.limit_cps) == [none]
 }
+
+expect outcome("name,target_percent,cap_seconds,legal limit,Limit_cps\na,5,60,8,0.5", true)
+  == `no column is headed limit_cps, so the limits in "legal limit" or "Limit_cps" would be ignored`
