@@ -953,6 +953,18 @@ test "a log that can't be used is refused before anything is counted" with scena
   })
 }
 
+test "an old sample list that's given as the log is refused, and left as it was" with scenarios {
+  with_lab(() => {
+    write_file("old.csv", "{sample_header}old,5,600\n")
+    expect count("--log old.csv") == CommandResult {
+      exit_code: 2,
+      stderr: "countq: old.csv: --log names a file that isn't a log\n",
+    }
+
+    expect read_file("old.csv") == "{sample_header}old,5,600\n" and Rack.commands(0).is_empty()
+  })
+}
+
 test "a disk that fills up spoils the log, and not the report" with scenarios {
   with_lab(() => {
     process = start_command(logged_run)
