@@ -3,19 +3,29 @@ import csv
 import io
 import ./scheduler { EndedCount }
 
-const header = "ended,detector,sample,subject,preset_seconds,live_seconds,counts,outcome\n"
+const header = "ended,detector,sample,subject,preset_seconds,live_seconds,counts,outcome"
 
 // Every detector waits while a row is saved, so another program's lock mustn't hold it up for long.
 const lock_wait = 5s
 
+// Returns what the file should hold once these rows are added to it.
+fn with_rows(earlier: [u8], rows: Str) -> List<u8> {
+  // Only an empty file or a log is added to, and all that it held is kept.
+  claim succeeds
+    == (earlier.is_empty()
+      or earlier == header.bytes
+      or earlier.starts_with("{header}\n")
+      or earlier.starts_with("{header}\r\n"))
+  claim if succeeds { result.starts_with(earlier) }
+
+  if earlier.is_empty() { return concat([header, "\n", rows]) }
+  concat([earlier, if earlier.ends_with("\n") { "" } else { "\n" }, rows])
+}
+
 // This replaces the whole file. Appending would be cheaper, but a power cut could then leave half a
 // row, or lose later rows after a failed sync. A night's log is only a few hundred kilobytes.
 fn save_with(path: Path, rows: Str) {
-  io.update(path, wait: lock_wait, saved => {
-    earlier = saved else []
-    if earlier.is_empty() { return concat([header, rows]) }
-    concat([earlier, if earlier.ends_with("\n") { "" } else { "\n" }, rows])
-  })
+  io.update(path, wait: lock_wait, saved => with_rows(saved else [], rows))
 }
 
 // Creates the log, or checks that an earlier one can be read.

@@ -26,6 +26,9 @@ claim never uses scheduler.fail_clearing except [counting.run_detector]
 claim never uses scheduler.StartedCount.record except [counting.run_count]
 claim never uses scheduler.confirm_cleared except [counting.run_detector]
 
+// No other code writes to a file.
+claim never uses files except [files.read, count_log.save_with]
+
 // After a signal, each detector gets an attempt at clearing. The rest is for the log and report.
 const time_to_stop = counting.handling_time * 2 + 1m
 

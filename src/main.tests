@@ -965,6 +965,45 @@ test "an old sample list that's given as the log is refused, and left as it was"
   })
 }
 
+const log_header = "ended,detector,sample,subject,preset_seconds,live_seconds,counts,outcome"
+
+table Found     | contents: Text                 | may_be_added_to: Bool {
+  empty         | ""                             | true
+  bare_header   | log_header                     | true
+  with_lf       | "{log_header}\nrow\n"          | true
+  with_crlf     | "{log_header}\r\nrow"          | true
+  report        | "Sample  Net cps\n"            | false
+  blank_line    | "\n"                           | false
+  half_a_header | "ended,detector"               | false
+  more_columns  | "{log_header},note\n"          | false
+  with_cr       | "{log_header}\r"               | false
+  second_line   | "\n{log_header}\n"             | false
+  with_mark     | "\u{feff}{log_header}\n"       | false
+  capitals      | "{log_header.upper_ascii()}\n" | false
+}
+
+test "only a log is added to, whether a file is there at the start or takes the log's place"
+    with scenarios {
+  found = each(Found.all)
+  is_there_at_start = each(true, false)
+  with_lab(() => {
+    if is_there_at_start { write_file("log.csv", found.contents) }
+    process = start_command(logged_run)
+    wait(10s)
+    if not is_there_at_start { write_file("log.csv", found.contents) }
+    exit_code = process.wait_for_exit(1h)
+    saved = read_file("log.csv") else panic("the file is still there")
+    if found.may_be_added_to {
+      expect saved.starts_with(found.contents) and saved.lines()[0] == log_header
+      expect saved.lines().size == max(found.contents.lines().size, 1) + 6 and exit_code == 0
+    } else {
+      expect saved == found.contents and process.stderr().contains("--log")
+      expect exit_code == if is_there_at_start { 2 } else { 1 }
+      expect Rack.commands(0).is_empty() == is_there_at_start
+    }
+  })
+}
+
 test "a disk that fills up spoils the log, and not the report" with scenarios {
   with_lab(() => {
     process = start_command(logged_run)
