@@ -22,6 +22,7 @@ The owner has settled these as built: the protocol and its lack of a detector's 
 14. Without `--min-live`, or with 0, the least counting time changes no answer.
 15. A sample with a silent turn in its net rate is never "reached target" or "below limit", and its run never has exit code 0.
 16. No run drops a sample or detector that's listed on its own line.
+17. `--log` never changes a file that holds anything but a log.
 
 ## Other rules
 - A detector takes the first queued sample, in the list's order, that has used no turn on it, or else the first that has used one. Unless that detector fails, the sample stays there until it's done.
@@ -46,6 +47,7 @@ The owner has settled these as built: the protocol and its lack of a detector's 
 - The report lists the unfinished samples as "when the run was stopped" if it was, and otherwise as "after detector failures".
 - SIGTERM and SIGHUP stop a run as Ctrl-C does. No count or rest is started after that, and a rest is cut short. Each detector that isn't known to be empty then gets one attempt at clearing, which may be one that's under way, and the program ends by the signal. A second Ctrl-C ends it at once.
 - An existing log is added to, by replacing the whole file for each row, so that it never holds half of one. If a row can't be saved, counting goes on. A log can't be one of the lists or the file that the report or the warnings go to, or be used with `--simulate`.
+- A file is taken for a log by its first line alone, which has to be exactly the header, with no byte-order mark, ended by LF, CRLF or nothing. That's checked for every row, so a file that takes the log's place during a run is left alone, and the row is missing from the log.
 - A run can't be resumed. After a crash, the log has the counts that had ended.
 
 ## Silent turns

@@ -8,6 +8,17 @@ const header = "ended,detector,sample,subject,preset_seconds,live_seconds,counts
 // Every detector waits while a row is saved, so another program's lock mustn't hold it up for long.
 const lock_wait = 5s
 
+pub data NotALog {}
+
+pub NotALog is Shown {
+  fn text(self) -> LogLine { "--log names a file that isn't a log" }
+}
+
+fn is_log(contents: [u8]) -> Bool {
+  rest = contents.strip_prefix(header) else return false
+  rest.is_empty() or rest.starts_with("\n") or rest.starts_with("\r\n")
+}
+
 // Returns what the file should hold once these rows are added to it.
 fn with_rows(earlier: [u8], rows: Str) -> List<u8> {
   // Only an empty file or a log is added to, and all that it held is kept.
@@ -19,6 +30,7 @@ fn with_rows(earlier: [u8], rows: Str) -> List<u8> {
   claim if succeeds { result.starts_with(earlier) }
 
   if earlier.is_empty() { return concat([header, "\n", rows]) }
+  if not is_log(earlier) { fail NotALog {} }
   concat([earlier, if earlier.ends_with("\n") { "" } else { "\n" }, rows])
 }
 
@@ -28,7 +40,7 @@ fn save_with(path: Path, rows: Str) {
   io.update(path, wait: lock_wait, saved => with_rows(saved else [], rows))
 }
 
-// Creates the log, or checks that an earlier one can be read.
+// Creates the log, or checks that the file that's there is one.
 pub fn begin(path: Path) { save_with(path, "") }
 
 pub fn add(path: Path, ended: EndedCount) { save_with(path, row(Clock.now(), ended)) }

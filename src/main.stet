@@ -116,7 +116,7 @@ fn begin_log(log: Path, options: Options) {
       fail Refusal { message: "--log names the file that the report or the warnings go to" }
     }
 
-    count_log.begin(log)
+    count_log.begin(log) catch count_log.NotALog(e) { fail Refusal { message: "{log}: {e}" } }
   } catch io.Error(e) {
     fail Refusal { message: e.unquoted() }
   }

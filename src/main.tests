@@ -1044,5 +1044,5 @@ test "a failed sync doesn't let a power cut take the next run's rows" with scena
 }
 
 test "a log whose last line has no ending is continued on a new one" with scenarios {
-  expect_whole_log_after(() => write_file("log.csv", "ended,detector"))
+  expect_whole_log_after(() => write_file("log.csv", log_header))
 }
