@@ -156,6 +156,27 @@ test "samples are counted on the detectors, and reported" with scenarios {
   })
 }
 
+// That's 180 ± 18 net counts.
+test "a sample that's exactly at its target has reached it" with scenarios {
+  cap = each(60, 3600)
+  options = each("", "--limits")
+  with_lab(() => {
+    write_file("samples.csv", "{sample_header}a,10,{cap}\n")
+    write_file("detectors.csv", "{detector_header}A,2.4,127.0.0.1:7001\n")
+    Rack.sabotage("2 BACKGROUND 30", "2 DONE 30 72\n")
+    Rack.sabotage("3 SAMPLE 30 a", "3 DONE 30 252\n")
+    result = run_command("samples.csv detectors.csv {options}")
+    expect result.stdout.ends_with("""
+      reached target
+
+      Hit the time cap: none
+      Counts: 2 started, 2 recorded, 0 aborted
+
+      """)
+    expect result.stdout.contains(" 6.00   0.60  10.00 ") and result.exit_code == 0
+  })
+}
+
 test "--slice sets the length of a slice" with scenarios {
   with_lab(() => {
     expect run_command("samples.csv detectors.csv --slice 1").exit_code == 2
