@@ -37,6 +37,40 @@ test "a target that's reached by the last count isn't reported as a cap" {
   expect progress.spent_seconds == 120 and progress.verdict() == :reached_target
 }
 
+type Factor = Int where 1 <= it <= 1000
+type SmallFactor = Int where 1 <= it <= 4
+type LiveMicros = Int where 1 <= it <= 30_000_000
+
+// The counts are built in whole numbers so that each turn's net counts are exactly `sigmas` times
+// their uncertainty. Then n² such turns are n times as precise as one.
+test "an exact tie reaches a target, and a miss by one part in a billion doesn't" (
+  scale: Factor,
+  ratio: SmallFactor,
+  background_micros: LiveMicros,
+) {
+  sigmas = each(1, 2, 5, 8, 10, 20, 50, 125, 1000)
+  uncertainty = sigmas + scale * ratio * (ratio + 1)
+  background = Reading { live_time: 1us * background_micros, counts: uncertainty * scale }
+  sample = Reading {
+    live_time: background.live_time * ratio,
+    counts: sigmas * uncertainty + ratio * background.counts,
+  }
+
+  expect sample.counts + ratio * ratio * background.counts == uncertainty * uncertainty
+
+  n = each(1, 2)
+  is_tie = each(true, false)
+  exact_percent = 100.0 / F64(sigmas * n)
+  var progress =
+    started(if is_tie { exact_percent } else { exact_percent / (1.0 + 1e-9) }, 9000, 240)
+  for turn in 0..n * n {
+    if turn > 0 { progress.move_to(0, 1.0) }
+    for reading in [background, sample] { progress.record(reading) }
+  }
+
+  expect progress.verdict() == if is_tie { :reached_target } else { none }
+}
+
 test "a long run ends with its times in the best ratio" {
   var progress = started(0.01, 40_000)
   _ = progress.count_to_end(8)
