@@ -1,7 +1,7 @@
 # Notes
 
 ## Open questions about the spec
-None is open.
+- **Should a tie with `limit_cps` get a margin, as a tie with the target does?** Rounding can put a detection limit that's exactly its `limit_cps` just above it. The sample is then counted further, or listed under "Limit not met". 2,496 background counts in 150 s, with 100 s of sample, miss a limit of 1.7779 that way. It's rare, and passes no sample wrongly. A margin would bend rule 10, so there's none.
 
 The owner has settled these as built: the protocol and its lack of a detector's identity, what a cap covers, equal efficiencies and the averaging, the listed backgrounds, the target's confidence, the even first slice, going on without a detector that can't be cleared at the start, rewriting the log, and that a cap ends a sample that's short of `--min-live`, with no refusal, warning or extra line. README.md gives the limits that follow.
 
@@ -30,6 +30,7 @@ The owner has settled these as built: the protocol and its lack of a detector's 
 - A cap covers the preset seconds of every recorded count, including a failed detector's background. Aborted counts use none of it.
 - In the split, the listed background rate weighs as much as ten minutes of measurement, and dead time is allowed for.
 - Once a sample has its `--min-live`, the target is tested after every count. A net rate of zero or less never reaches it. A total of zero counts is taken to be as uncertain as one count.
+- An exact tie reaches the target, and so does a miss by up to half a part in a billion. That covers the rounding for totals of up to 10¹¹ counts.
 - A sample's turn on a detector always begins with a background count, even with only one second of its cap left.
 - A sample that uses up its cap without a net rate gets no further count, and is reported as unfinished.
 - The report's live times cover every recorded count, including any that's left out of the net rate because its turn didn't count both the sample and the background.
@@ -59,7 +60,7 @@ README.md says what makes a turn silent, and what follows.
 
 ## With `--limits`
 README.md gives the two figures, what makes a turn low, and when a sample is judged.
-- Every comparison uses unrounded values. A background of exactly a tenth of its prediction isn't low.
+- Every comparison uses unrounded values, and only the target has a margin for ties. A background of exactly a tenth of its prediction isn't low.
 - Only a turn that's in the net rate can be low, and it's held to its own detector's listed rate, even after the sample has moved.
 - Spaces and tabs around the heading `limit_cps` are allowed. The refusal of a misspelled one names every heading that contains "limit".
 - A `limit_cps` that's neither blank nor a finite number above 0 is refused.

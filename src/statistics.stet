@@ -1,5 +1,8 @@
 // Counting statistics: a sample's net rate and its uncertainty, from what was recorded.
 
+// Rounding can put an exact tie just over its target, so a miss by this fraction counts as one.
+const tie_margin = 5e-10
+
 pub type Subject = sample | background
 
 // What a detector reports of one finished count.
@@ -80,7 +83,8 @@ pub fn Estimate.relative_percent(self) -> F64? {
 }
 
 pub fn Estimate.meets(self, target_percent: F64) -> Bool {
-  claim result == (@net_rate > 0.0 and 100.0 * @uncertainty / @net_rate <= target_percent)
+  claim result
+    == (@net_rate > 0.0 and 100.0 * @uncertainty / @net_rate <= target_percent * (1.0 + 5e-10))
 
-  @relative_percent() is some(percent) and percent <= target_percent
+  @relative_percent() is some(percent) and percent <= target_percent * (1.0 + tie_margin)
 }
