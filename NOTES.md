@@ -1,9 +1,7 @@
 # Notes
 
 ## Open questions about the spec
-- **Should a tie with `limit_cps` get a margin, as a tie with the target does?** Rounding can put a detection limit that's exactly its `limit_cps` just above it. The sample is then counted further, or listed under "Limit not met". 2,496 background counts in 150 s, with 100 s of sample, miss a limit of 1.7779 that way. It's rare, and passes no sample wrongly. A margin would bend rule 10, so there's none.
-
-The owner has settled these as built: the protocol and its lack of a detector's identity, what a cap covers, equal efficiencies and the averaging, the listed backgrounds, the target's confidence, the even first slice, going on without a detector that can't be cleared at the start, rewriting the log, and that a cap ends a sample that's short of `--min-live`, with no refusal, warning or extra line. README.md gives the limits that follow.
+None.
 
 ## Rules that must always hold
 1. Every count that was started is recorded with its live time and total counts, or aborted and discarded. Nothing is half-recorded.
@@ -60,7 +58,7 @@ README.md says what makes a turn silent, and what follows.
 
 ## With `--limits`
 README.md gives the two figures, what makes a turn low, and when a sample is judged.
-- Every comparison uses unrounded values, and only the target has a margin for ties. A background of exactly a tenth of its prediction isn't low.
+- Every comparison uses unrounded values, and only the target has a margin for ties. A tie with `limit_cps` gets none, so rounding can make a sample miss it. A background of exactly a tenth of its prediction isn't low.
 - Only a turn that's in the net rate can be low, and it's held to its own detector's listed rate, even after the sample has moved.
 - Spaces and tabs around the heading `limit_cps` are allowed. The refusal of a misspelled one names every heading that contains "limit".
 - A `limit_cps` that's neither blank nor a finite number above 0 is refused.
