@@ -15,7 +15,8 @@ data Chamber {
 }
 
 // `reply` is sent in place of the right one. If it isn't a whole line, the detector then hangs up.
-// If it's none, the detector stays silent. A CLEAR that's sabotaged clears nothing.
+// If it's none, nothing is sent. A count that's sabotaged goes on running, and a CLEAR that's
+// sabotaged clears nothing.
 pub data Sabotage { command: Text, reply: Text? }
 
 // It begins with the first sample count. A detector that hangs up does so on every command, and
@@ -30,6 +31,8 @@ pub shared port Rack = FakeRack {
   is_empty,
   commands,
   sabotage,
+  plan_reply,
+  reply_in_place_of,
   plan_outage,
   take_sabotage,
   go_silent_after,
@@ -39,6 +42,7 @@ pub shared port Rack = FakeRack {
 pub type FakeRack {
   chambers: List<Chamber> = List.filled(2, Chamber {}),
   planned: List<Sabotage> = [],
+  planned_replies: Map<Text, Text> = Map(),
   outage: Outage? = none,
   last_counts: List<Int>? = none,
 }
@@ -83,6 +87,15 @@ pub fn FakeRack.sabotage(edit self, command: Str, reply: Str?) {
   @planned.push(Sabotage { command, reply })
 }
 
+// The count is made and ended as usual, but gives this reply.
+pub fn FakeRack.plan_reply(edit self, command: Str, reply: Str) {
+  @planned_replies[command] = reply
+}
+
+pub fn FakeRack.reply_in_place_of(edit self, command: Str, true_reply: Str) -> Text {
+  @planned_replies.swap_remove(command) else "{true_reply}"
+}
+
 pub fn FakeRack.plan_outage(edit self, kind: OutageKind, length: Duration) {
   @outage = Outage { kind, length }
 }
@@ -123,7 +136,8 @@ fn answer(detector: Size, line: Str, mark: Int) -> Text {
   _ = tasks.sleep(1s * seconds)
   Rack.end(detector, mark)
   rate = background_rates[detector] + net_rate(words.get(3) else "")
-  "{words[0]} DONE {seconds} {Rack.counts_in_place_of(rate * seconds)}\n"
+  counts = Rack.counts_in_place_of(rate * seconds)
+  Rack.reply_in_place_of(line, "{words[0]} DONE {seconds} {counts}\n")
 }
 
 fn converse(detector: Size, client: net.Conn) {

@@ -10,18 +10,25 @@ const line_break = "a cell holds a line break, or a quote isn't closed"
 
 with Rack = FakeRack.new()
 
+// Throughout the scene, no detector may hold two counts, and no sample may be in two detectors.
 fn with_lab(scene: fn()) {
   scenarios.run(main, autostart: false, beside: fake_detectors.serve, () => {
     write_file("samples.csv", "{sample_header}hot,1,3600\nblank,5,120\n")
     write_file("detectors.csv", "{detector_header}A,1,127.0.0.1:7001\nB,4,127.0.0.1:7002\n")
-    scene()
+    always(() => Rack.is_sound(), () => scene())
   })
+}
+
+fn count(options: Str = "") -> CommandResult { run_command("samples.csv detectors.csv {options}") }
+
+// Returns at once, for a test that does something while the run goes on.
+fn start_counting(options: Str = "") -> scenarios.HostProcess {
+  start_command("samples.csv detectors.csv {options}")
 }
 
 fn expect_refusal(file: Str, contents: [u8], message: Str) {
   write_file(file, contents)
-  expect run_command("samples.csv detectors.csv")
-    == CommandResult { exit_code: 2, stderr: "countq: {file}: {message}\n" }
+  expect count() == CommandResult { exit_code: 2, stderr: "countq: {file}: {message}\n" }
 }
 
 fn expect_bad_samples(rows: Str, message: Str) {
@@ -102,10 +109,6 @@ test "a quoted cell on one line may hold commas and quotes" with scenarios {
   })
 }
 
-fn count(options: Str = "") -> CommandResult {
-  always(() => Rack.is_sound(), () => run_command("samples.csv detectors.csv {options}"))
-}
-
 test "a detector that's listed by its name and by its number is refused" with scenarios {
   with_lab(() => {
     write_file("detectors.csv", "{detector_header}A,1,127.0.0.1:7001\nB,4,localhost:7001\n")
@@ -163,9 +166,9 @@ test "a sample that's exactly at its target has reached it" with scenarios {
   with_lab(() => {
     write_file("samples.csv", "{sample_header}a,10,{cap}\n")
     write_file("detectors.csv", "{detector_header}A,2.4,127.0.0.1:7001\n")
-    Rack.sabotage("2 BACKGROUND 30", "2 DONE 30 72\n")
-    Rack.sabotage("3 SAMPLE 30 a", "3 DONE 30 252\n")
-    result = run_command("samples.csv detectors.csv {options}")
+    Rack.plan_reply("2 BACKGROUND 30", "2 DONE 30 72\n")
+    Rack.plan_reply("3 SAMPLE 30 a", "3 DONE 30 252\n")
+    result = count(options)
     expect result.stdout.ends_with("""
       reached target
 
@@ -179,8 +182,8 @@ test "a sample that's exactly at its target has reached it" with scenarios {
 
 test "--slice sets the length of a slice" with scenarios {
   with_lab(() => {
-    expect run_command("samples.csv detectors.csv --slice 1").exit_code == 2
-    expect run_command("samples.csv detectors.csv --slice 100").exit_code == 0
+    expect count("--slice 1").exit_code == 2
+    expect count("--slice 100").exit_code == 0
     expect Rack.commands(0)[1] == "2 BACKGROUND 50"
   })
 }
@@ -188,7 +191,7 @@ test "--slice sets the length of a slice" with scenarios {
 test "a count of an hour isn't taken to be late" with scenarios {
   with_lab(() => {
     write_file("samples.csv", "{sample_header}hot,1,7200\n")
-    result = run_command("samples.csv detectors.csv --slice 7200")
+    result = count("--slice 7200")
     expect Rack.commands(0) == ["1 CLEAR", "2 BACKGROUND 3600", "3 SAMPLE 3600 hot", "4 CLEAR"]
     expect result.exit_code == 0 and result.stderr == ""
   })
@@ -346,8 +349,8 @@ test "a sample that comes back starts afresh, and its detector is named once" wi
       Rack.sabotage("{number} SAMPLE 60 hot", "{number} FAULT tripped\n")
     }
 
-    Rack.sabotage("10 BACKGROUND 30", "10 DONE 30 90\n")
-    result = run_command("samples.csv detectors.csv")
+    Rack.plan_reply("10 BACKGROUND 30", "10 DONE 30 90\n")
+    result = count()
     expect Rack.commands(0)[8..] == ["9 CLEAR", "10 BACKGROUND 30", "11 SAMPLE 30 hot", "12 CLEAR"]
     expect result.stdout.lines()[1]
       == "hot       399.0    2.6  0.65       0.7           60.0               60.0  A         reached target"
@@ -753,8 +756,8 @@ test "a standard's dead time and aborted counts add nothing to --min-live" with 
   with_lab(() => {
     write_file("samples.csv", "{sample_header}hot,1,3600\n")
     Rack.sabotage("3 SAMPLE 30 hot", "3 FAULT tripped\n")
-    Rack.sabotage("5 SAMPLE 30 hot", "5 DONE 29.999999 12030\n")
-    result = run_command("samples.csv detectors.csv --min-live 30")
+    Rack.plan_reply("5 SAMPLE 30 hot", "5 DONE 29.999999 12030\n")
+    result = count("--min-live 30")
     expect Rack.commands(0)[4..] == ["5 SAMPLE 30 hot", "6 SAMPLE 60 hot", "7 CLEAR"]
     expect result.stdout.contains(" 90.0               30.0  A         reached target\n")
     expect result.exit_code == 0
@@ -795,7 +798,7 @@ test "a sample that meets its target, and is stopped short of --min-live, is unf
     with scenarios {
   with_lab(() => {
     write_file("samples.csv", "{sample_header}hot,1,3600\n")
-    process = start_command("samples.csv detectors.csv --min-live 31")
+    process = start_counting("--min-live 31")
     wait(70s)
     process.signal(:int)
     expect process.wait_for_exit(5s) == 130
@@ -857,7 +860,7 @@ test "a detector that's switched off or unknown leaves the samples to the others
 
 test "a run that was killed leaves no count behind to overlap the next run's" with scenarios {
   with_lab(() => {
-    killed = start_command("samples.csv detectors.csv --slice 3000")
+    killed = start_counting("--slice 3000")
     wait(10s)
     killed.signal(:kill)
     expect not Rack.is_empty()
@@ -869,7 +872,7 @@ test "a signal aborts the running counts, empties the detectors and reports the 
     with scenarios {
   with_lab(() => {
     write_file("samples.csv", "{sample_header}hot,0.1,3600\n")
-    process = start_command("samples.csv detectors.csv")
+    process = start_counting()
     wait(70s)
     process.signal(:int)
 
@@ -893,7 +896,7 @@ test "the report tells a run that was stopped from a sample that couldn't be cou
     fail_every_turn()
     expect count().stdout.contains("\nUnfinished after detector failures: hot\n")
 
-    stopped = start_command("samples.csv detectors.csv")
+    stopped = start_counting()
     wait(10s)
     stopped.signal(:term)
     expect stopped.wait_for_exit(5s) == 143
@@ -903,7 +906,7 @@ test "the report tells a run that was stopped from a sample that couldn't be cou
 
 test "a report that can't be written is an error" with scenarios {
   with_lab(() => {
-    process = start_command("samples.csv detectors.csv")
+    process = start_counting()
     process.close_output()
     expect process.wait_for_exit(1h) == 3 and process.stderr().contains("the report was lost")
   })
@@ -911,20 +914,20 @@ test "a report that can't be written is an error" with scenarios {
 
 test "a rehearsal is marked as one, and leaves the real detectors alone" with scenarios {
   with_lab(() => {
-    expect run_command("samples.csv detectors.csv --simulate") == CommandResult {
+    expect count("--simulate") == CommandResult {
       exit_code: 2,
       stderr: "countq: --simulate needs an expected_cps for hot\n",
     }
 
     write_file("samples.csv", "name,target_percent,cap_seconds,expected_cps\nh,2,600,90\nb,1,600,0")
-    result = run_command("samples.csv detectors.csv --simulate")
+    result = count("--simulate")
     expect result.exit_code == 0 and result.stdout.starts_with("SIMULATED")
     expect result.stdout.contains("Hit the time cap: b\n")
     expect Rack.commands(0).is_empty() and Rack.commands(1).is_empty()
   })
 }
 
-const logged_run = "samples.csv detectors.csv --log log.csv"
+const with_log = "--log log.csv"
 
 // The log's rows, without their times.
 fn logged_rows() -> List<Text> {
@@ -935,9 +938,9 @@ test "the log has a row for each count, and later runs add to it" with scenarios
   with_lab(() => {
     write_file("samples.csv", "{sample_header}hot,1,3600\n")
     Rack.sabotage("3 SAMPLE 30 hot", "3 DONE 30 120")
-    expect run_command(logged_run).exit_code == 0
+    expect count(with_log).exit_code == 0
 
-    stopped = start_command(logged_run)
+    stopped = start_counting(with_log)
     wait(10s)
     stopped.signal(:term)
     expect stopped.wait_for_exit(5s) == 143
@@ -955,9 +958,9 @@ test "the log has a row for each count, and later runs add to it" with scenarios
 test "dead time and a total of zero get from the wire to the report and the log" with scenarios {
   with_lab(() => {
     write_file("samples.csv", "{sample_header}hot,5,3600\n")
-    Rack.sabotage("2 BACKGROUND 30", "2 DONE 29.999999 0\n")
-    Rack.sabotage("3 SAMPLE 30 hot", "3 DONE 12.5 2500\r\n")
-    expect run_command(logged_run).stdout.lines()[1]
+    Rack.plan_reply("2 BACKGROUND 30", "2 DONE 29.999999 0\n")
+    Rack.plan_reply("3 SAMPLE 30 hot", "3 DONE 12.5 2500\r\n")
+    expect count(with_log).stdout.lines()[1]
       == "hot       200.0    4.0  2.00         5           12.5               30.0  A         reached target"
     expect logged_rows()[1..]
       == ["A,hot,background,30,29.999999,0,recorded", "A,hot,sample,30,12.5,2500,recorded"]
@@ -967,7 +970,7 @@ test "dead time and a total of zero get from the wire to the report and the log"
 test "a log that can't be used is refused before anything is counted" with scenarios {
   with_lab(() => {
     for log in ["samples.csv", "detectors.csv", "missing/log.csv", "log.csv --simulate"] {
-      expect run_command("samples.csv detectors.csv --log {log}").exit_code == 2
+      expect count("--log {log}").exit_code == 2
     }
 
     expect Rack.commands(0).is_empty()
@@ -1009,7 +1012,7 @@ test "only a log is added to, whether a file is there at the start or takes the 
   is_there_at_start = each(true, false)
   with_lab(() => {
     if is_there_at_start { write_file("log.csv", found.contents) }
-    process = start_command(logged_run)
+    process = start_counting(with_log)
     wait(10s)
     if not is_there_at_start { write_file("log.csv", found.contents) }
     exit_code = process.wait_for_exit(1h)
@@ -1027,7 +1030,7 @@ test "only a log is added to, whether a file is there at the start or takes the 
 
 test "a disk that fills up spoils the log, and not the report" with scenarios {
   with_lab(() => {
-    process = start_command(logged_run)
+    process = start_counting(with_log)
     wait(10s)
     set_disk_fault(:full)
     expect process.wait_for_exit(1h) == 1 and process.stdout().contains("6 recorded")
@@ -1040,7 +1043,7 @@ fn expect_whole_log_after(first_run: fn()) {
     write_file("samples.csv", "{sample_header}hot,1,3600\n")
     write_file("detectors.csv", "{detector_header}A,1,127.0.0.1:7001\n")
     first_run()
-    expect run_command(logged_run).exit_code == 0
+    expect count(with_log).exit_code == 0
 
     // A lost command or reply aborts its count.
     recorded = ["A,hot,background,30,30,30,recorded", "A,hot,sample,30,30,12030,recorded"]
@@ -1052,15 +1055,12 @@ fn expect_whole_log_after(first_run: fn()) {
 }
 
 test "through crashes and disk faults, every row of the log is whole" with scenarios {
-  expect_whole_log_after(() => _ = simulate(() => run_command(logged_run)))
+  expect_whole_log_after(() => _ = simulate(() => count(with_log)))
 }
 
 test "a failed sync doesn't let a power cut take the next run's rows" with scenarios {
   expect_whole_log_after(() => {
-    _ = simulate(
-      replay: "error(Disk.sync_yielding, 1, failed(other))",
-      () => run_command(logged_run),
-    )
+    _ = simulate(replay: "error(Disk.sync_yielding, 1, failed(other))", () => count(with_log))
   })
 }
 
