@@ -1,30 +1,14 @@
-// These tests run the real main on a simulated machine.
-import server/scenarios {
-  CommandResult, read_file, run_command, set_disk_fault, start_command, wait, write_file,
+import server/scenarios { CommandResult, read_file, run_command, set_disk_fault, wait, write_file }
+import ../fake_detectors { FakeRack, OutageKind, Rack }
+import ./lab {
+  count, detector_header, limit_header, rehearsal_header, rehearse, sample_header, start_counting,
+  with_lab, write_detectors, write_samples,
 }
-import ./fake_detectors { FakeRack, OutageKind, Rack }
 
-const sample_header = "name,target_percent,cap_seconds\n"
-const detector_header = "name,background_cps,address\n"
+const note_header = "{rehearsal_header},note"
 const line_break = "a cell holds a line break, or a quote isn't closed"
 
 with Rack = FakeRack.new()
-
-// Throughout the scene, no detector may hold two counts, and no sample may be in two detectors.
-fn with_lab(scene: fn()) {
-  scenarios.run(main, autostart: false, beside: fake_detectors.serve, () => {
-    write_file("samples.csv", "{sample_header}hot,1,3600\nblank,5,120\n")
-    write_file("detectors.csv", "{detector_header}A,1,127.0.0.1:7001\nB,4,127.0.0.1:7002\n")
-    always(() => Rack.is_sound(), () => scene())
-  })
-}
-
-fn count(options: Str = "") -> CommandResult { run_command("samples.csv detectors.csv {options}") }
-
-// Returns at once, for a test that does something while the run goes on.
-fn start_counting(options: Str = "") -> scenarios.HostProcess {
-  start_command("samples.csv detectors.csv {options}")
-}
 
 fn expect_refusal(file: Str, contents: [u8], message: Str) {
   write_file(file, contents)
@@ -32,11 +16,11 @@ fn expect_refusal(file: Str, contents: [u8], message: Str) {
 }
 
 fn expect_bad_samples(rows: Str, message: Str) {
-  expect_refusal("samples.csv", "{sample_header}{rows}", message)
+  expect_refusal("samples.csv", "{sample_header}\n{rows}", message)
 }
 
 fn expect_bad_detectors(rows: Str, message: Str) {
-  expect_refusal("detectors.csv", "{detector_header}{rows}", message)
+  expect_refusal("detectors.csv", "{detector_header}\n{rows}", message)
 }
 
 test "a bad sample list is refused" with scenarios {
@@ -69,8 +53,6 @@ test "a bad detector list is refused" with scenarios {
   })
 }
 
-const note_header = "name,target_percent,cap_seconds,expected_cps,note"
-
 test "ditto marks don't join two rows of either list" with scenarios {
   with_lab(() => {
     expect_refusal(
@@ -91,7 +73,7 @@ test "a quoted cell on one line may hold commas and quotes" with scenarios {
   with_lab(() => {
     rows = [`a,5,60,0,"river, upstream"`, `b,5,60,0,""""`, `c,5,60,0,"2"" planchet"`]
     write_file("samples.csv", "{note_header}\r\n{rows.join("\r\n")}\r\n")
-    write_file("detectors.csv", "{detector_header}A,0,127.0.0.1:9001\n")
+    write_detectors("A,0,127.0.0.1:9001\n")
     expect count("--simulate") == CommandResult {
       stdout: """
         SIMULATED: these are not measurements.
@@ -111,7 +93,7 @@ test "a quoted cell on one line may hold commas and quotes" with scenarios {
 
 test "a detector that's listed by its name and by its number is refused" with scenarios {
   with_lab(() => {
-    write_file("detectors.csv", "{detector_header}A,1,127.0.0.1:7001\nB,4,localhost:7001\n")
+    write_detectors("A,1,127.0.0.1:7001\nB,4,localhost:7001\n")
     expect count() == CommandResult {
       exit_code: 2,
       stderr: "countq: detectors.csv: the detectors A and B are both at 127.0.0.1:7001\n",
@@ -131,7 +113,7 @@ test "however they're spelled, two addresses are refused just when they're one d
   second = each(rack_hosts)
   port = each(7001, 7002)
   with_lab(() => {
-    write_file("detectors.csv", "{detector_header}A,1,{first}:7001\nB,4,{second}:{port}\n")
+    write_detectors("A,1,{first}:7001\nB,4,{second}:{port}\n")
     exit_code = count().exit_code
     if port == 7001 {
       expect exit_code == 2 and Rack.commands(0).is_empty()
@@ -164,8 +146,8 @@ test "a sample that's exactly at its target has reached it" with scenarios {
   cap = each(60, 3600)
   options = each("", "--limits")
   with_lab(() => {
-    write_file("samples.csv", "{sample_header}a,10,{cap}\n")
-    write_file("detectors.csv", "{detector_header}A,2.4,127.0.0.1:7001\n")
+    write_samples("a,10,{cap}\n")
+    write_detectors("A,2.4,127.0.0.1:7001\n")
     Rack.plan_reply("2 BACKGROUND 30", "2 DONE 30 72\n")
     Rack.plan_reply("3 SAMPLE 30 a", "3 DONE 30 252\n")
     result = count(options)
@@ -190,7 +172,7 @@ test "--slice sets the length of a slice" with scenarios {
 
 test "a count of an hour isn't taken to be late" with scenarios {
   with_lab(() => {
-    write_file("samples.csv", "{sample_header}hot,1,7200\n")
+    write_samples("hot,1,7200\n")
     result = count("--slice 7200")
     expect Rack.commands(0) == ["1 CLEAR", "2 BACKGROUND 3600", "3 SAMPLE 3600 hot", "4 CLEAR"]
     expect result.exit_code == 0 and result.stderr == ""
@@ -222,7 +204,7 @@ test "a count that goes wrong is discarded and made again" with scenarios {
 
 // Makes the first three counts of the only sample fail, on the first detector that has it.
 fn fail_three_counts() {
-  write_file("samples.csv", "{sample_header}hot,1,3600\n")
+  write_samples("hot,1,3600\n")
   for number in [3, 5, 7] {
     Rack.sabotage("{number} SAMPLE 30 hot", "{number} FAULT tripped\n")
   }
@@ -293,7 +275,7 @@ test "a sample that no detector can count is returned, and reported as unfinishe
 
 test "a sample whose cap goes by without a net rate is unfinished" with scenarios {
   with_lab(() => {
-    write_file("samples.csv", "{sample_header}hot,5,2\n")
+    write_samples("hot,5,2\n")
     for number in [3, 5, 7] {
       Rack.sabotage("{number} SAMPLE 1 hot", "{number} FAULT tripped\n")
     }
@@ -312,8 +294,8 @@ test "a sample whose cap goes by without a net rate is unfinished" with scenario
 // Counts twelve samples on one detector.
 fn count_through_outage(kind: OutageKind, length: Duration, options: Str = "") -> CommandResult {
   rows = List.filled_by(12, at => "warm{at + 1},5,600\n")
-  write_file("samples.csv", sample_header + rows.join(""))
-  write_file("detectors.csv", "{detector_header}A,1,127.0.0.1:7001\n")
+  write_samples(rows.join(""))
+  write_detectors("A,1,127.0.0.1:7001\n")
   Rack.plan_outage(kind, length)
   count(options)
 }
@@ -343,8 +325,8 @@ test "a detector with no high voltage for 135 seconds still finishes every sampl
 
 test "a sample that comes back starts afresh, and its detector is named once" with scenarios {
   with_lab(() => {
-    write_file("samples.csv", "{sample_header}hot,0.7,3600\n")
-    write_file("detectors.csv", "{detector_header}A,1,127.0.0.1:7001\n")
+    write_samples("hot,0.7,3600\n")
+    write_detectors("A,1,127.0.0.1:7001\n")
     for number in [4, 6, 8] {
       Rack.sabotage("{number} SAMPLE 60 hot", "{number} FAULT tripped\n")
     }
@@ -390,15 +372,9 @@ test "--rests has to be a whole number, 0 or more" with scenarios {
   })
 }
 
-fn rehearse_blanks(rows: Str, options: Str) -> CommandResult {
-  write_file("samples.csv", "name,target_percent,cap_seconds,expected_cps\n{rows}")
-  write_file("detectors.csv", "{detector_header}A,0,127.0.0.1:9001\n")
-  count("--simulate {options}")
-}
-
 test "--rests makes no difference to a run with no failures" with scenarios {
   with_lab(() => {
-    expect rehearse_blanks("Blank,5,2,0\n", "--rests 0") == CommandResult {
+    expect rehearse("Blank,5,2,0\n", "--rests 0", rehearsal_header) == CommandResult {
       stdout: """
         SIMULATED: these are not measurements.
 
@@ -412,26 +388,27 @@ test "--rests makes no difference to a run with no failures" with scenarios {
     }
 
     for options in ["--rests 500", ""] {
-      expect rehearse_blanks("Blank 1,5,61,0\nBlank 2,10,3,0\n", options) == CommandResult {
-        stdout: """
-          SIMULATED: these are not measurements.
+      expect rehearse("Blank 1,5,61,0\nBlank 2,10,3,0\n", options, rehearsal_header)
+        == CommandResult {
+          stdout: """
+            SIMULATED: these are not measurements.
 
-          Sample   Net cps  ± cps  ± %  Target %  Sample live s  Background live s  Detector  Result
-          Blank 1    0.000  0.046    -         5           31.0               30.0  A         hit cap
-          Blank 2      0.0    1.1    -        10            2.0                1.0  A         hit cap
+            Sample   Net cps  ± cps  ± %  Target %  Sample live s  Background live s  Detector  Result
+            Blank 1    0.000  0.046    -         5           31.0               30.0  A         hit cap
+            Blank 2      0.0    1.1    -        10            2.0                1.0  A         hit cap
 
-          Hit the time cap: Blank 1, Blank 2
-          Counts: 5 started, 5 recorded, 0 aborted
+            Hit the time cap: Blank 1, Blank 2
+            Counts: 5 started, 5 recorded, 0 aborted
 
-          """,
-      }
+            """,
+        }
     }
   })
 }
 
 test "--limits adds its columns, even to a list with no limit_cps" with scenarios {
   with_lab(() => {
-    expect rehearse_blanks("Blank,5,20,0\n", "--limits --slice 10") == CommandResult {
+    expect rehearse("Blank,5,20,0\n", "--limits --slice 10", rehearsal_header) == CommandResult {
       stdout: """
         SIMULATED: these are not measurements.
 
@@ -446,22 +423,10 @@ test "--limits adds its columns, even to a list with no limit_cps" with scenario
   })
 }
 
-const limit_header = "name,target_percent,cap_seconds,expected_cps,limit_cps\n"
-
-fn rehearse_limits(
-  rows: Str,
-  options: Str = "--limits",
-  background_cps: Str = "0",
-) -> CommandResult {
-  write_file("samples.csv", "{limit_header}{rows}")
-  write_file("detectors.csv", "{detector_header}A,{background_cps},127.0.0.1:9001\n")
-  count("--simulate {options}")
-}
-
 test "a limit_cps that isn't a finite number above 0 is refused" with scenarios {
   with_lab(() => {
     for cell in ["0", "-0.0", "-1", "none", "nan", "inf", "1e999", "1e-999", "0.5 cps", "\"0,5\""] {
-      write_file("samples.csv", "{limit_header}Blank 1,5,60,0,0.5\nBlank 2,5,60,0,{cell}\n")
+      write_samples("Blank 1,5,60,0,0.5\nBlank 2,5,60,0,{cell}\n", limit_header)
       for options in ["--simulate --limits", "--limits"] {
         result = count(options)
         expect result.exit_code == 2 and result.stdout == ""
@@ -474,17 +439,12 @@ test "a limit_cps that isn't a finite number above 0 is refused" with scenarios 
   })
 }
 
-fn rehearse_heading(headings: Str, row: Str, options: Str) -> CommandResult {
-  write_file("samples.csv", "name,target_percent,cap_seconds,expected_cps,{headings}\n{row}\n")
-  write_file("detectors.csv", "{detector_header}A,0,127.0.0.1:7001\n")
-  count(options)
-}
-
 test "with --limits, a misspelled heading for the limits is refused" with scenarios {
   heading = each("Limit_cps", "limit cps", "Detection LIMIT (cps)")
   options = each("--simulate --limits", "--limits")
   with_lab(() => {
-    expect rehearse_heading(heading, "Blank,5,3600,0,0.5", options) == CommandResult {
+    write_samples("Blank,5,3600,0,0.5\n", "{rehearsal_header},{heading}")
+    expect count(options) == CommandResult {
       exit_code: 2,
       stderr: "countq: samples.csv: no column is headed limit_cps, so the limits in \"{heading}\" would be ignored\n",
     }
@@ -495,21 +455,22 @@ test "with --limits, a misspelled heading for the limits is refused" with scenar
 
 test "such a heading is ignored without --limits, or beside limit_cps" with scenarios {
   with_lab(() => {
-    expect rehearse_heading("limit cps", "Blank,5,120,0,0.5", "--simulate") == CommandResult {
-      stdout: """
-        SIMULATED: these are not measurements.
+    expect rehearse("Blank,5,120,0,0.5\n", header: "{rehearsal_header},limit cps")
+      == CommandResult {
+        stdout: """
+          SIMULATED: these are not measurements.
 
-        Sample  Net cps  ± cps  ± %  Target %  Sample live s  Background live s  Detector  Result
-        Blank     0.000  0.035    -         5           90.0               30.0  A         hit cap
+          Sample  Net cps  ± cps  ± %  Target %  Sample live s  Background live s  Detector  Result
+          Blank     0.000  0.035    -         5           90.0               30.0  A         hit cap
 
-        Hit the time cap: Blank
-        Counts: 3 started, 3 recorded, 0 aborted
+          Hit the time cap: Blank
+          Counts: 3 started, 3 recorded, 0 aborted
 
-        """,
-    }
+          """,
+      }
 
-    row = "Blank,5,3600,0,0.5,8 pCi/L"
-    expect rehearse_heading("limit_cps,legal limit", row, "--simulate --limits") == CommandResult {
+    row = "Blank,5,3600,0,0.5,8 pCi/L\n"
+    expect rehearse(row, "--limits", "{limit_header},legal limit") == CommandResult {
       stdout: """
         SIMULATED: these are not measurements.
 
@@ -526,7 +487,7 @@ test "such a heading is ignored without --limits, or beside limit_cps" with scen
 
 test "without --limits, limit_cps is ignored" with scenarios {
   with_lab(() => {
-    expect rehearse_limits("Blank 1,5,120,0,0.5\nBlank 2,5,60,0,none\n", "") == CommandResult {
+    expect rehearse("Blank 1,5,120,0,0.5\nBlank 2,5,60,0,none\n") == CommandResult {
       stdout: """
         SIMULATED: these are not measurements.
 
@@ -545,7 +506,7 @@ test "without --limits, limit_cps is ignored" with scenarios {
 test "a quiet sample stops at its limit, and is finished" with scenarios {
   with_lab(() => {
     rows = "Blank,5,3600,0,0.5\n"
-    expect rehearse_limits(rows) == CommandResult {
+    expect rehearse(rows, "--limits") == CommandResult {
       stdout: """
         SIMULATED: these are not measurements.
 
@@ -563,7 +524,7 @@ test "a quiet sample stops at its limit, and is finished" with scenarios {
 test "a limit is compared unrounded, and one that the cap leaves unmet is listed" with scenarios {
   with_lab(() => {
     rows = "Just met,5,60,0,0.279\nJust short,5,60,0,0.278\nNo limit,10,60,0,\nFar short,5,3,0,1\n"
-    expect rehearse_limits(rows) == CommandResult {
+    expect rehearse(rows, "--limits") == CommandResult {
       stdout: """
         SIMULATED: these are not measurements.
 
@@ -585,7 +546,7 @@ test "a limit is compared unrounded, and one that the cap leaves unmet is listed
 test "a lower limit takes longer, and may be out of a cap's reach" with scenarios {
   with_lab(() => {
     rows = "Well 1,5,3600,0,0.05\nWell 2,5,3600,0,0.12\nWell 3,5,120,0,0.05\n"
-    expect rehearse_limits(rows) == CommandResult {
+    expect rehearse(rows, "--limits") == CommandResult {
       stdout: """
         SIMULATED: these are not measurements.
 
@@ -606,7 +567,7 @@ test "a lower limit takes longer, and may be out of a cap's reach" with scenario
 test "a turn that's low by chance passes no sample, and raises no alarm" with scenarios {
   with_lab(() => {
     rows = "Quiet,5,120,0,0.5\n"
-    expect rehearse_limits(rows, background_cps: "0.000000000001") == CommandResult {
+    expect rehearse(rows, "--limits", background_cps: "0.000000000001") == CommandResult {
       stdout: """
         SIMULATED: these are not measurements.
 
@@ -623,7 +584,7 @@ test "a turn that's low by chance passes no sample, and raises no alarm" with sc
 
 test "a background that's too low makes the exit code 1, but only with --limits" with scenarios {
   with_lab(() => {
-    write_file("detectors.csv", "{detector_header}A,1,127.0.0.1:7001\nB,41,127.0.0.1:7002\n")
+    write_detectors("A,1,127.0.0.1:7001\nB,41,127.0.0.1:7002\n")
     result = count("--limits")
     expect result.stdout.contains("\nHit the time cap: blank\nBackground too low: blank\nCounts: ")
     expect result.exit_code == 1 and result.stderr == ""
@@ -633,7 +594,7 @@ test "a background that's too low makes the exit code 1, but only with --limits"
 
 test "--min-live keeps an easy blank counting" with scenarios {
   with_lab(() => {
-    expect rehearse_limits("Blank,5,3600,0,0.5\n", "--limits --min-live 600") == CommandResult {
+    expect rehearse("Blank,5,3600,0,0.5\n", "--limits --min-live 600") == CommandResult {
       stdout: """
         SIMULATED: these are not measurements.
 
@@ -650,7 +611,7 @@ test "--min-live keeps an easy blank counting" with scenarios {
 
 test "exactly --min-live is enough, and no count is shortened to land on it" with scenarios {
   with_lab(() => {
-    expect rehearse_limits("Blank,5,3600,0,0.5\n", "--limits --min-live 30") == CommandResult {
+    expect rehearse("Blank,5,3600,0,0.5\n", "--limits --min-live 30") == CommandResult {
       stdout: """
         SIMULATED: these are not measurements.
 
@@ -663,7 +624,7 @@ test "exactly --min-live is enough, and no count is shortened to land on it" wit
         """,
     }
 
-    expect rehearse_limits("Blank,5,3600,0,0.5\n", "--limits --min-live 31") == CommandResult {
+    expect rehearse("Blank,5,3600,0,0.5\n", "--limits --min-live 31") == CommandResult {
       stdout: """
         SIMULATED: these are not measurements.
 
@@ -686,7 +647,7 @@ test "--min-live makes no difference to a sample that needs longer anyway" with 
       No limit,10,600,0,
       Out of reach,5,600,0,0.001
       """
-    expect rehearse_limits(rows, "--limits --min-live 100") == CommandResult {
+    expect rehearse(rows, "--limits --min-live 100") == CommandResult {
       stdout: """
         SIMULATED: these are not measurements.
 
@@ -703,7 +664,7 @@ test "--min-live makes no difference to a sample that needs longer anyway" with 
         """,
     }
 
-    expect rehearse_limits("Blank,5,300,0,0.5\n", "--min-live 60") == CommandResult {
+    expect rehearse("Blank,5,300,0,0.5\n", "--min-live 60") == CommandResult {
       stdout: """
         SIMULATED: these are not measurements.
 
@@ -720,25 +681,24 @@ test "--min-live makes no difference to a sample that needs longer anyway" with 
 
 test "--min-live 0 holds nothing back" with scenarios {
   with_lab(() => {
-    expect rehearse_limits("Blank,5,3600,0,2\n", "--limits --slice 10 --min-live 0")
-      == CommandResult {
-        stdout: """
-          SIMULATED: these are not measurements.
+    expect rehearse("Blank,5,3600,0,2\n", "--limits --slice 10 --min-live 0") == CommandResult {
+      stdout: """
+        SIMULATED: these are not measurements.
 
-          Sample  Net cps  ± cps  ± %  Target %  Decision level  Detection limit  Detected  Sample live s  Background live s  Detector  Result
-          Blank      0.00   0.28    -         5            0.57              1.7        no            5.0                5.0  A         below limit
+        Sample  Net cps  ± cps  ± %  Target %  Decision level  Detection limit  Detected  Sample live s  Background live s  Detector  Result
+        Blank      0.00   0.28    -         5            0.57              1.7        no            5.0                5.0  A         below limit
 
-          Hit the time cap: none
-          Counts: 2 started, 2 recorded, 0 aborted
+        Hit the time cap: none
+        Counts: 2 started, 2 recorded, 0 aborted
 
-          """,
-      }
+        """,
+    }
   })
 }
 
 test "--min-live has to be a whole number, 0 or more" with scenarios {
   with_lab(() => {
-    write_file("samples.csv", "{limit_header}Blank,5,3600,0,0.5\n")
+    write_samples("Blank,5,3600,0,0.5\n", limit_header)
     for value in [" -1", " 1.5", " 30s", " 1e3", " many", "=", ""] {
       for options in ["--simulate", "--limits"] {
         result = count("{options} --min-live{value}")
@@ -754,7 +714,7 @@ test "--min-live has to be a whole number, 0 or more" with scenarios {
 
 test "a standard's dead time and aborted counts add nothing to --min-live" with scenarios {
   with_lab(() => {
-    write_file("samples.csv", "{sample_header}hot,1,3600\n")
+    write_samples("hot,1,3600\n")
     Rack.sabotage("3 SAMPLE 30 hot", "3 FAULT tripped\n")
     Rack.plan_reply("5 SAMPLE 30 hot", "5 DONE 29.999999 12030\n")
     result = count("--min-live 30")
@@ -779,7 +739,7 @@ test "a sample whose cap is too short for --min-live hits it, and is counted no 
         """,
     }
 
-    expect rehearse_limits("Blank,5,60,0,0.5\n", "--limits --min-live 31") == CommandResult {
+    expect rehearse("Blank,5,60,0,0.5\n", "--limits --min-live 31") == CommandResult {
       stdout: """
         SIMULATED: these are not measurements.
 
@@ -797,7 +757,7 @@ test "a sample whose cap is too short for --min-live hits it, and is counted no 
 test "a sample that meets its target, and is stopped short of --min-live, is unfinished"
     with scenarios {
   with_lab(() => {
-    write_file("samples.csv", "{sample_header}hot,1,3600\n")
+    write_samples("hot,1,3600\n")
     process = start_counting("--min-live 31")
     wait(70s)
     process.signal(:int)
@@ -809,8 +769,8 @@ test "a sample that meets its target, and is stopped short of --min-live, is unf
 
 // The standard is 42 cps.
 fn count_until_silent(options: Str) -> CommandResult {
-  write_file("samples.csv", "{sample_header}std,5,3600\n")
-  write_file("detectors.csv", "{detector_header}A,0.5,127.0.0.1:7001\n")
+  write_samples("std,5,3600\n")
+  write_detectors("A,0.5,127.0.0.1:7001\n")
   Rack.go_silent_after([15, 1275])
   count(options)
 }
@@ -849,7 +809,7 @@ test "a detector that goes silent can't make up a sample's --min-live" with scen
 test "a detector that's switched off or unknown leaves the samples to the others" with scenarios {
   address = each("127.0.0.1:7999", "unknown.invalid:7999")
   with_lab(() => {
-    write_file("detectors.csv", "{detector_header}A,1,{address}\nB,4,127.0.0.1:7002\n")
+    write_detectors("A,1,{address}\nB,4,127.0.0.1:7002\n")
     result = count()
     expect result.stdout.ends_with(
       "Hit the time cap: blank\nOut of service: A\nCounts: 6 started, 6 recorded, 0 aborted\n"
@@ -871,7 +831,7 @@ test "a run that was killed leaves no count behind to overlap the next run's" wi
 test "a signal aborts the running counts, empties the detectors and reports the rest"
     with scenarios {
   with_lab(() => {
-    write_file("samples.csv", "{sample_header}hot,0.1,3600\n")
+    write_samples("hot,0.1,3600\n")
     process = start_counting()
     wait(70s)
     process.signal(:int)
@@ -919,7 +879,7 @@ test "a rehearsal is marked as one, and leaves the real detectors alone" with sc
       stderr: "countq: --simulate needs an expected_cps for hot\n",
     }
 
-    write_file("samples.csv", "name,target_percent,cap_seconds,expected_cps\nh,2,600,90\nb,1,600,0")
+    write_samples("h,2,600,90\nb,1,600,0", rehearsal_header)
     result = count("--simulate")
     expect result.exit_code == 0 and result.stdout.starts_with("SIMULATED")
     expect result.stdout.contains("Hit the time cap: b\n")
@@ -936,7 +896,7 @@ fn logged_rows() -> List<Text> {
 
 test "the log has a row for each count, and later runs add to it" with scenarios {
   with_lab(() => {
-    write_file("samples.csv", "{sample_header}hot,1,3600\n")
+    write_samples("hot,1,3600\n")
     Rack.sabotage("3 SAMPLE 30 hot", "3 DONE 30 120")
     expect count(with_log).exit_code == 0
 
@@ -957,7 +917,7 @@ test "the log has a row for each count, and later runs add to it" with scenarios
 
 test "dead time and a total of zero get from the wire to the report and the log" with scenarios {
   with_lab(() => {
-    write_file("samples.csv", "{sample_header}hot,5,3600\n")
+    write_samples("hot,5,3600\n")
     Rack.plan_reply("2 BACKGROUND 30", "2 DONE 29.999999 0\n")
     Rack.plan_reply("3 SAMPLE 30 hot", "3 DONE 12.5 2500\r\n")
     expect count(with_log).stdout.lines()[1]
@@ -979,13 +939,13 @@ test "a log that can't be used is refused before anything is counted" with scena
 
 test "an old sample list that's given as the log is refused, and left as it was" with scenarios {
   with_lab(() => {
-    write_file("old.csv", "{sample_header}old,5,600\n")
+    write_file("old.csv", "{sample_header}\nold,5,600\n")
     expect count("--log old.csv") == CommandResult {
       exit_code: 2,
       stderr: "countq: old.csv: --log names a file that isn't a log\n",
     }
 
-    expect read_file("old.csv") == "{sample_header}old,5,600\n" and Rack.commands(0).is_empty()
+    expect read_file("old.csv") == "{sample_header}\nold,5,600\n" and Rack.commands(0).is_empty()
   })
 }
 
@@ -1040,8 +1000,8 @@ test "a disk that fills up spoils the log, and not the report" with scenarios {
 
 fn expect_whole_log_after(first_run: fn()) {
   with_lab(() => {
-    write_file("samples.csv", "{sample_header}hot,1,3600\n")
-    write_file("detectors.csv", "{detector_header}A,1,127.0.0.1:7001\n")
+    write_samples("hot,1,3600\n")
+    write_detectors("A,1,127.0.0.1:7001\n")
     first_run()
     expect count(with_log).exit_code == 0
 
