@@ -60,6 +60,52 @@ test "a bad detector list is refused" with scenarios {
   })
 }
 
+test "a rehearsal refuses a name or an address that's listed twice, too" with scenarios {
+  with_lab(() => {
+    expect rehearse("Well 1,5,60,0,\nWell 2,5,60,0,\nWELL 1,5,60,0,\n") == CommandResult {
+      exit_code: 2,
+      stderr: "countq: samples.csv: the sample WELL 1 is listed twice\n",
+    }
+
+    write_samples("Blank,5,60,0,\n", limit_header)
+    write_detectors("A,0,127.0.0.1:9001\nB,0,127.0.0.1:9001\n")
+    expect count("--simulate") == CommandResult {
+      exit_code: 2,
+      stderr: "countq: detectors.csv: the address 127.0.0.1:9001 is listed twice\n",
+    }
+  })
+}
+
+test "a rehearsal refuses a sample whose expected_cps is blank" with scenarios {
+  with_lab(() => {
+    expect rehearse("Well 1,5,60,0\nWell 2,5,60,\n", header: rehearsal_header) == CommandResult {
+      exit_code: 2,
+      stderr: "countq: --simulate needs an expected_cps for Well 2\n",
+    }
+  })
+}
+
+test "a spreadsheet's lists are read, with their marks, gaps and order of columns" with scenarios {
+  with_lab(() => {
+    header = "\u{feff}cap_seconds,expected_cps,name,target_percent"
+    write_file("samples.csv", "{header}\r\n 60 ,0, Löss 1 ,5\r\n,,,\r\n120,0,Réactif µ,2.5\r\n")
+    write_file("detectors.csv", "\u{feff}address,name,background_cps\r\n127.0.0.1:9001,A,0")
+    expect count("--simulate") == CommandResult {
+      stdout: """
+        SIMULATED: these are not measurements.
+
+        Sample     Net cps  ± cps  ± %  Target %  Sample live s  Background live s  Detector  Result
+        Löss 1       0.000  0.047    -         5           30.0               30.0  A         hit cap
+        Réactif µ    0.000  0.035    -       2.5           90.0               30.0  A         hit cap
+
+        Hit the time cap: Löss 1, Réactif µ
+        Counts: 5 started, 5 recorded, 0 aborted
+
+        """,
+    }
+  })
+}
+
 test "ditto marks don't join two rows of either list" with scenarios {
   with_lab(() => {
     expect_refusal(

@@ -1,7 +1,9 @@
 // The file that --log adds a row to as each count ends.
 import server/scenarios { CommandResult, read_file, set_disk_fault, wait, write_file }
 import ../fake_detectors { FakeRack, Rack }
-import ./lab { count, sample_header, start_counting, with_lab, write_detectors, write_samples }
+import ./lab {
+  count, rehearse, sample_header, start_counting, with_lab, write_detectors, write_samples,
+}
 
 with Rack = FakeRack.new()
 
@@ -70,6 +72,17 @@ test "a log that can't be used is refused before anything is counted" with scena
     }
 
     expect Rack.commands(0).is_empty()
+  })
+}
+
+test "the refusal says why a list, or a rehearsal, can't have the log" with scenarios {
+  with_lab(() => {
+    expect count("--log samples.csv")
+      == CommandResult { exit_code: 2, stderr: "countq: --log names one of the lists\n" }
+
+    result = rehearse("Blank,5,60,0,\n", with_log)
+    expect result.exit_code == 2 and result.stdout == ""
+    expect result.stderr.contains("--log is only for real counts, and not for --simulate")
   })
 }
 

@@ -167,6 +167,28 @@ test "a sample whose cap is too short for --min-live hits it, and is counted no 
   })
 }
 
+test "a sample that's short of --min-live is under Limit not met only if it missed its limit"
+    with scenarios {
+  with_lab(() => {
+    rows = "Short,5,60,0,0.5\nShort and far,5,60,0,0.05\nLong enough,5,120,0,0.5\n"
+    expect rehearse(rows, "--limits --min-live 31") == CommandResult {
+      stdout: """
+        SIMULATED: these are not measurements.
+
+        Sample         Net cps  ± cps  ± %  Target %  Decision level  Detection limit  Detected  Sample live s  Background live s  Detector  Result
+        Short            0.000  0.047    -         5           0.094             0.28        no           30.0               30.0  A         hit cap
+        Short and far    0.000  0.047    -         5           0.094             0.28        no           30.0               30.0  A         hit cap
+        Long enough      0.000  0.035    -         5           0.079             0.20        no           90.0               30.0  A         below limit
+
+        Hit the time cap: Short, Short and far
+        Limit not met: Short and far
+        Counts: 7 started, 7 recorded, 0 aborted
+
+        """,
+    }
+  })
+}
+
 test "a sample that meets its target, and is stopped short of --min-live, is unfinished"
     with scenarios {
   with_lab(() => {

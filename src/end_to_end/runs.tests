@@ -1,7 +1,9 @@
 // An ordinary run: its commands, its slices and its report, and a rehearsal of one.
 import server/scenarios { CommandResult }
 import ../fake_detectors { FakeRack, Rack }
-import ./lab { count, rehearsal_header, start_counting, with_lab, write_detectors, write_samples }
+import ./lab {
+  count, rehearsal_header, rehearse, start_counting, with_lab, write_detectors, write_samples,
+}
 
 with Rack = FakeRack.new()
 
@@ -49,6 +51,27 @@ test "--slice sets the length of a slice" with scenarios {
     expect count("--slice 1").exit_code == 2
     expect count("--slice 100").exit_code == 0
     expect Rack.commands(0)[1] == "2 BACKGROUND 50"
+  })
+}
+
+test "a cap cuts the last slice short, wherever in it the cap falls" with scenarios {
+  with_lab(() => {
+    rows = "Two,5,2,0,\nSeven,5,7,0,\nEight,5,8,0,\nThirty,100,30,0,\n"
+    expect rehearse(rows, "--slice 7") == CommandResult {
+      stdout: """
+        SIMULATED: these are not measurements.
+
+        Sample  Net cps  ± cps  ± %  Target %  Sample live s  Background live s  Detector  Result
+        Two         0.0    1.4    -         5            1.0                1.0  A         hit cap
+        Seven      0.00   0.42    -         5            4.0                3.0  A         hit cap
+        Eight      0.00   0.39    -         5            5.0                3.0  A         hit cap
+        Thirty     0.00   0.20    -       100           25.0                5.0  A         hit cap
+
+        Hit the time cap: Two, Seven, Eight, Thirty
+        Counts: 15 started, 15 recorded, 0 aborted
+
+        """,
+    }
   })
 }
 
