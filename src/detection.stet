@@ -13,7 +13,7 @@ pub data Detection {
   detection_limit: F64,
   is_detected: Bool,
   has_low_turn: Bool,
-  is_in_doubt: Bool,  // A turn is low, and chance doesn't explain it.
+  has_too_low_turn: Bool,  // A turn is low, and chance doesn't explain it.
 }
 
 // The tests below compare rates, and not counts. A product with the listed rate could round across
@@ -64,6 +64,6 @@ pub fn assess(tallies: [Tally]) -> Detection? {
     detection_limit: (2.71 * (ratio + 1.0) + 3.29 * deviation) / seconds,
     is_detected: estimate.net_rate > decision_level,
     has_low_turn: turns.any(turn => is_low(turn)),
-    is_in_doubt: turns.any(turn => is_too_low(turn)),
+    has_too_low_turn: turns.any(turn => is_too_low(turn)),
   }
 }

@@ -43,15 +43,15 @@ fn background_check(counts: Int, live_time: Duration, listed_rate: F64) -> Str {
   background = Total { seconds: 1000, live_time, counts }
   healthy = turn(total(30, 0), total(500, 500), 1.0)
   found = assessed([healthy, turn(total(7, 0), background, listed_rate), healthy])
-  expect found.has_low_turn or not found.is_in_doubt
-  if found.is_in_doubt { "in doubt" } else if found.has_low_turn { "low" } else { "fine" }
+  expect found.has_low_turn or not found.has_too_low_turn
+  if found.has_too_low_turn { "too low" } else if found.has_low_turn { "low" } else { "fine" }
 }
 
-test "a turn is low under a tenth of its prediction, and in doubt if that's 10 counts or more" {
+test "a turn is low under a tenth of its prediction, and too low if that's 10 counts or more" {
   expect background_check(3, 30s, 1.0) == "fine"
-  expect background_check(2, 30s, 1.0) == "in doubt"
+  expect background_check(2, 30s, 1.0) == "too low"
   expect background_check(1, 20s, 0.5) == "fine"
-  expect background_check(0, 20s, 0.5) == "in doubt"
+  expect background_check(0, 20s, 0.5) == "too low"
   expect background_check(0, 20s - 1us, 0.5) == "low"
   expect background_check(0, 30s, 0.0) == "fine"
 }
@@ -61,7 +61,7 @@ test "rounding neither makes a turn low nor saves it" {
   expect background_check(11, 100s, 1.1) == "fine"
   expect background_check(299, 29.9s, 100.0) == "fine"
   expect background_check(0, 1us, 5e-324) == "low"
-  expect background_check(1, 100s, F64.max_value()) == "in doubt"
+  expect background_check(1, 100s, F64.max_value()) == "too low"
 }
 
 test "any readings give figures that are positive and finite" (

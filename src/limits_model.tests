@@ -176,6 +176,6 @@ test "a sample's figures and result agree with a plain model's, after every coun
     expect is_close(found.decision_level, expected.decision_level)
     expect is_close(found.detection_limit, expected.detection_limit)
     expect found.is_detected == (expected.net_rate > expected.decision_level)
-    expect found.is_in_doubt == whole.any(turn => turn.is_low() and turn.prediction() >= 10.0)
+    expect found.has_too_low_turn == whole.any(turn => turn.is_low() and turn.prediction() >= 10.0)
   }
 }

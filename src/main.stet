@@ -157,12 +157,12 @@ fn run(options: Options) -> u8 {
   }
 
   // A script can take the exit code 0 to mean that every sample was finished, and has a net rate
-  // whose background isn't in doubt, and whose detector didn't go silent.
+  // whose background isn't too low, and whose detector didn't go silent.
   claim if succeeds and result == 0 {
     last report.is_all_well(final) returned true and every job in final.jobs {
       job.progress.verdict() is not none
         and job.progress.estimate() is not none
-        and not job.progress.is_in_doubt()
+        and not job.progress.has_doubt(:background_too_low)
         and not job.progress.has_silent_turn()
     }
   }

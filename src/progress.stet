@@ -8,6 +8,10 @@ import ./statistics { Estimate, Reading, Subject, Tally }
 // A sample has `no_rate` if its cap went by with no turn counting both it and its background.
 pub type Verdict = reached_target | below_limit | hit_cap | no_rate
 
+// A reason not to trust a sample's figures, whatever its verdict. The report treats them all alike,
+// and lists them in this order.
+pub type Doubt = background_too_low | silent_turn
+
 pub data Count { subject: Subject, seconds: Int }
 
 pub type Progress {
@@ -106,8 +110,6 @@ pub fn Progress.detection(self) -> Detection? {
   if @uses_limits { detection.assess(@tallies) } else { none }
 }
 
-pub fn Progress.is_in_doubt(self) -> Bool { @detection() is some(found) and found.is_in_doubt }
-
 // Whether its net rate takes in a turn in which the detector went silent.
 pub fn Progress.has_silent_turn(self) -> Bool {
   claim result == any turn in @tallies {
@@ -116,6 +118,15 @@ pub fn Progress.has_silent_turn(self) -> Bool {
 
   @tallies.any(turn => turn.is_silent and turn.is_in_net_rate())
 }
+
+pub fn Progress.has_doubt(self, doubt: Doubt) -> Bool {
+  match doubt {
+    :background_too_low => @detection() is some(found) and found.has_too_low_turn
+    :silent_turn => @has_silent_turn()
+  }
+}
+
+pub fn Progress.is_in_doubt(self) -> Bool { Doubt.all.any(doubt => @has_doubt(doubt)) }
 
 fn Progress.is_detected(self) -> Bool { @detection() is some(found) and found.is_detected }
 

@@ -207,7 +207,7 @@ test "a turn that ended low is held to its own detector's rate, and rules out a 
   progress.record_first_slice(2, 2)
   progress.move_to(1, 0.0)
   _ = progress.count_to_end(0)
-  expect progress.verdict() == :hit_cap and progress.is_in_doubt()
+  expect progress.verdict() == :hit_cap and progress.has_doubt(:background_too_low)
 }
 
 test "a detector that counts nothing passes no sample, however small its listed rate" {

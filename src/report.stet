@@ -1,7 +1,7 @@
 // The technician's report of a run.
 import unicode
 import ./detection { Detection }
-import ./progress { Progress }
+import ./progress { Doubt, Progress }
 import ./schedule { Job, Schedule }
 import ./statistics { Estimate }
 
@@ -27,17 +27,11 @@ fn estimate_cells(estimate: Estimate) -> List<Text> {
   [estimate.net_rate.to_fixed(places), estimate.uncertainty.to_fixed(places), percent else "-"]
 }
 
-fn detection_cells(found: Detection, has_silent_turn: Bool) -> List<Text> {
+fn detection_cells(found: Detection, is_in_doubt: Bool) -> List<Text> {
   [
     found.decision_level.to_fixed(places_for(found.decision_level)),
     found.detection_limit.to_fixed(places_for(found.detection_limit)),
-    if found.is_in_doubt or has_silent_turn {
-      "?"
-    } else if found.is_detected {
-      "yes"
-    } else {
-      "no"
-    },
+    if is_in_doubt { "?" } else if found.is_detected { "yes" } else { "no" },
   ]
 }
 
@@ -84,7 +78,7 @@ fn row(schedule: Schedule, progress: Progress) -> List<Text> {
   cells.append(progress.estimate().map(estimate => estimate_cells(estimate)) else ["-", "-", "-"])
   cells.push("{progress.sample.target_percent}")
   if progress.uses_limits {
-    shown = progress.detection().map(found => detection_cells(found, progress.has_silent_turn()))
+    shown = progress.detection().map(found => detection_cells(found, progress.is_in_doubt()))
     cells.append(shown else ["-", "-", "-"])
   }
 
@@ -107,9 +101,13 @@ fn missed_its_limit(progress: Progress) -> Bool {
     and progress.sample.limit_cps is some(limit)
     and progress.detection() is some(found)
     and not found.is_detected
-    and not found.is_in_doubt
-    and not progress.has_silent_turn()
+    and not progress.is_in_doubt()
     and found.detection_limit > limit
+}
+
+table doubt_label(doubt: Doubt) -> Str {
+  :background_too_low => "Background too low"
+  :silent_turn        => "Detector went silent"
 }
 
 fn summary(schedule: Schedule) -> Text {
@@ -119,11 +117,10 @@ fn summary(schedule: Schedule) -> Text {
   missed = sample_names(schedule, job => missed_its_limit(job.progress))
   if not missed.is_empty() { text.add("Limit not met: {missed.join(", ")}\n") }
 
-  in_doubt = sample_names(schedule, job => job.progress.is_in_doubt())
-  if not in_doubt.is_empty() { text.add("Background too low: {in_doubt.join(", ")}\n") }
-
-  silent = sample_names(schedule, job => job.progress.has_silent_turn())
-  if not silent.is_empty() { text.add("Detector went silent: {silent.join(", ")}\n") }
+  for doubt in Doubt.all {
+    doubted = sample_names(schedule, job => job.progress.has_doubt(doubt))
+    if not doubted.is_empty() { text.add("{doubt_label(doubt)}: {doubted.join(", ")}\n") }
+  }
 
   unfinished = sample_names(schedule, job => job.progress.is_unfinished())
   if not unfinished.is_empty() {
@@ -161,7 +158,7 @@ pub fn text(schedule: Schedule) -> Text {
 }
 
 fn is_trusted(progress: Progress) -> Bool {
-  not progress.is_unfinished() and not progress.is_in_doubt() and not progress.has_silent_turn()
+  not progress.is_unfinished() and not progress.is_in_doubt()
 }
 
 // Whether every sample has a result that can be trusted, and every detector is in working order.
