@@ -5,7 +5,7 @@ import ./statistics { Tally }
 const low_factor = 10.0
 
 // With fewer counts predicted than this, a working detector may well give a low background.
-const telling_counts = 10.0
+const least_prediction_to_doubt = 10.0
 
 // The figures are in counts per second.
 pub data Detection {
@@ -25,7 +25,8 @@ fn is_low(turn: Tally) -> Bool {
 }
 
 fn is_too_low(turn: Tally) -> Bool {
-  is_low(turn) and turn.listed_rate >= per_second(telling_counts, turn.background.live_time)
+  is_low(turn)
+    and turn.listed_rate >= per_second(least_prediction_to_doubt, turn.background.live_time)
 }
 
 // What a turn adds to the variance of the net counts, if the sample is a blank.

@@ -1,7 +1,7 @@
 // One sample's counting: what has been recorded, which count comes next, and when to stop.
 import ./detection { Detection }
 import ./inputs { CountingTime, Sample, WholeSeconds }
-import ./silence
+import ./silence { Stretch }
 import ./slices { Split }
 import ./statistics { Estimate, Reading, Subject, Tally }
 
@@ -17,6 +17,7 @@ pub data Count { subject: Subject, seconds: Int }
 pub type Progress {
   pub readonly sample: Sample,
   pub readonly tallies: List<Tally> = [],  // The last is for the detector that has the sample now.
+  pub readonly stretch: Stretch = Stretch {},  // That of the last turn.
   pub readonly spent_seconds: Int = 0,
   pub readonly slice_seconds: CountingTime,
   pub readonly uses_limits: Bool,
@@ -191,7 +192,7 @@ pub fn Progress.is_unfinished(self) -> Bool { @verdict() is none | some(:no_rate
 // had the sample before.
 pub fn Progress.move_to(edit self, detector: Size, listed_rate: F64) {
   claim identical(@tallies, old @tallies + [Tally { detector, listed_rate }])
-  claim @is_at_start_of_slice()
+  claim @is_at_start_of_slice() and @stretch == Stretch {}
   claim @verdict() == (old self).verdict()
   claim if @spent_seconds < @sample.cap_seconds { @next_count().subject is :background }
 
@@ -199,6 +200,7 @@ pub fn Progress.move_to(edit self, detector: Size, listed_rate: F64) {
   slice = min(@slice_seconds, @sample.cap_seconds - @spent_seconds)
   @rest_of_slice = slices.split(slice, tally)
   @tallies.push(tally)
+  @stretch = Stretch {}
 }
 
 // A slice's background comes first. So if a detector fails halfway through its first slice, no
@@ -270,7 +272,7 @@ pub fn Progress.record(edit self, reading: Reading) {
     }
   }
 
-  silence.watch(edit tally, reading)
+  @stretch.watch(edit tally, reading)
   @spent_seconds += count.seconds
   if @rest_of_slice.sample == 0 {
     slice = min(@slice_seconds, @sample.cap_seconds - @spent_seconds)

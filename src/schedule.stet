@@ -2,6 +2,7 @@
 // Samples and detectors are known by their positions in their lists.
 import ./inputs { CountingTime, Name, RestCount, Sample, WholeSeconds }
 import ./progress { Count, Progress, gains, is_judged_once, keeps_silence }
+import ./silence { Stretch }
 import ./statistics { Reading, Tally }
 
 // After this many aborted counts in a row, a detector gives up its sample, since the fault may be
@@ -242,6 +243,7 @@ pub spec fn keeps_totals(before: Job, after: Job, stations: [Station]) -> Bool {
         before.progress.tallies + [Tally { detector, listed_rate: station.listed_rate }],
       )
       and after.progress.is_at_start_of_slice()
+      and after.progress.stretch == Stretch {}
       and after.progress.was_judged_detected == before.progress.was_judged_detected
   } else {
     identical(after.progress, before.progress)

@@ -2,12 +2,12 @@ import ./statistics { Subject }
 
 // Half of each preset time is dead time, which mustn't matter.
 fn is_silent(listed_rate: F64, counts: [(Subject, Duration, Int)]) -> Bool {
-  var turn = Tally { detector: 0, listed_rate }
+  var turn = Tally { detector: 0, listed_rate }, stretch = Stretch {}
   for (subject, live_time, total_counts) in counts {
     reading = Reading { live_time, counts: total_counts }
     edit total = if subject is :sample { turn.sample } else { turn.background }
     total = total.plus(2 * live_time.seconds(), reading)
-    watch(edit turn, reading)
+    stretch.watch(edit turn, reading)
   }
 
   turn.is_silent

@@ -11,15 +11,12 @@ pub data Reading { live_time: Duration, counts: Int } where live_time > 0s and c
 // The sum of several counts. `seconds` is their preset time, which includes dead time.
 pub data Total { seconds: Int = 0, live_time: Duration = 0s, counts: i128 = 0 }
 
-pub data LiveTimes { sample: Duration = 0s, background: Duration = 0s }
-
 // All that one detector has recorded for one sample, in one turn.
 pub data Tally {
   detector: Size,
   listed_rate: F64,  // That detector's usual background, from the list.
   sample: Total = Total {},
   background: Total = Total {},
-  before_stretch: LiveTimes = LiveTimes {},  // As they were after the last count that wasn't 0.
   is_silent: Bool = false,
 }
 
