@@ -3,7 +3,7 @@
 import sim
 import ./inputs { Name, Sample }
 import ./report
-import ./schedule { default_max_rests }
+import ./run_settings { RunSettings, default_max_rests }
 import ./statistics { Subject, Tally }
 
 table Vial | net_rate: Int | cap_seconds: Int {
@@ -133,8 +133,8 @@ fn count_vials(
   })
 
   detectors = List.filled_by(detector_count, at => (Name("D{at}"), F64(at + 1)))
-  var schedule =
-    Schedule(samples, detectors, 60, max_rests, limit_cps is not none, min_live_seconds)
+  settings = RunSettings { min_live_seconds, max_rests, uses_limits: limit_cps is not none }
+  var schedule = Schedule(samples, detectors, settings)
   silent_from = Clock.monotonic() + silent_after
   always(
     () => Bench.is_sound(),
@@ -387,7 +387,7 @@ test "whenever detectors go silent, a net rate with half a minute of that neithe
     if turns.any(turn => lost_seconds(turn, vial) >= 30) {
       row = lines[1 + Int(vial)]
       expect not row.ends_with("reached target") and not row.ends_with("below limit")
-      expect row.contains(" ? ") == schedule.uses_limits
+      expect row.contains(" ? ") == schedule.settings.uses_limits
       expect listed.contains(vial.name) and not report.is_all_well(schedule)
     }
   }

@@ -11,10 +11,6 @@ pub type Name = Text where is_name(it), "must not be blank or hold a control cha
 // A shorter time couldn't be shared between a sample and its background.
 pub type CountingTime = Int where it >= 2, "must be at least 2 seconds"
 
-pub type WholeSeconds = Int where it >= 0, "must be 0 or more"
-
-pub type RestCount = Int where it >= 0, "must be 0 or more"
-
 pub type Percent = F64 where 0.0 < it <= 100.0, "must be above 0 and at most 100"
 
 // In counts per second.

@@ -2,6 +2,7 @@
 // shares no code with it.
 import ./inputs { Sample }
 import ./progress { Progress, Verdict }
+import ./run_settings { RunSettings }
 import ./statistics { Reading, Subject }
 
 data Recorded { subject: Subject, counts: F64, live: F64 }
@@ -152,7 +153,7 @@ test "a sample's figures and result agree with a plain model's, after every coun
   min_live = each(0, 30, 100)
   uses_limits = each(true, false)
   loses_counts = each(false, true)
-  var real = Progress(sample, 60, uses_limits, min_live)
+  var real = Progress(sample, RunSettings { uses_limits, min_live_seconds: min_live })
   var model = Model { sample, uses_limits, min_live }
   for step in steps {
     if model.verdict is not none { break }

@@ -8,10 +8,13 @@ import system
 import tasks
 import ./count_log
 import ./counting
-import ./inputs { BadList, CountingTime, Detector, RestCount, Sample, WholeSeconds }
+import ./inputs { BadList, CountingTime, Detector, Sample }
 import ./link { Link }
 import ./report
-import ./schedule { Schedule, default_max_rests }
+import ./run_settings {
+  RestCount, RunSettings, WholeSeconds, default_max_rests, default_slice_seconds,
+}
+import ./schedule { Schedule }
 import ./scheduler
 import ./simulated { SimulatedDetector }
 
@@ -34,9 +37,10 @@ const time_to_stop = counting.handling_time * 2 + 1m
 
 // Counts each sample until it reaches its target uncertainty or its time cap.
 data Options {
-  samples: cli.File,  // a CSV file with name, target_percent and cap_seconds
+  samples: cli.File,    // a CSV file with name, target_percent and cap_seconds
   detectors: cli.File,  // a CSV file with name, background_cps and address
-  slice: CountingTime = 60,  // the seconds in a slice, which a sample shares with its background
+  // the seconds in a slice, which a sample shares with its background
+  slice: CountingTime = default_slice_seconds,
   min_live: WholeSeconds = 0,  // the least live time for each sample, unless its cap comes first
   rests: RestCount = default_max_rests,  // the most rests in a row for a failing detector
   limits: Bool,  // say what was detected, and stop a quiet sample at its limit_cps
@@ -50,6 +54,15 @@ Options is cli.Cli {
   slice as "--slice SECONDS",
   min_live as "--min-live SECONDS",
   rests as "--rests N"
+}
+
+fn Options.run_settings(self) -> RunSettings {
+  RunSettings {
+    slice_seconds: @slice,
+    min_live_seconds: @min_live,
+    max_rests: @rests,
+    uses_limits: @limits,
+  }
 }
 
 // A reason not to start counting.
@@ -140,11 +153,11 @@ fn measure(edit schedule: Schedule, detectors: [Detector], log: Path?) -> Bool {
 }
 
 fn run(options: Options) -> u8 {
-  claim before Schedule.new(_, _, slice_seconds, max_rests, uses_limits, min_live_seconds) {
-    slice_seconds == options.slice
-      and max_rests == options.rests
-      and uses_limits == options.limits
-      and min_live_seconds == options.min_live
+  claim before Schedule.new(_, _, chosen) {
+    chosen.slice_seconds == options.slice
+      and chosen.min_live_seconds == options.min_live
+      and chosen.max_rests == options.rests
+      and chosen.uses_limits == options.limits
   }
 
   // No result that's reported has to be counted again for want of live time.
@@ -169,14 +182,8 @@ fn run(options: Options) -> u8 {
 
   samples = read_samples(options.samples.path(), options.limits)
   detectors = read_detectors()
-  var schedule = Schedule(
-    samples,
-    detectors.map(it => (it.name, it.background_cps)),
-    options.slice,
-    options.rests,
-    options.limits,
-    options.min_live,
-  )
+  var schedule =
+    Schedule(samples, detectors.map(it => (it.name, it.background_cps)), options.run_settings())
   var heading = "", is_log_whole = true
   if options.simulate {
     rehearse(edit schedule, samples, detectors)

@@ -1,6 +1,7 @@
 // One sample's counting: what has been recorded, which count comes next, and when to stop.
 import ./detection { Detection }
-import ./inputs { CountingTime, Sample, WholeSeconds }
+import ./inputs { Sample }
+import ./run_settings { RunSettings }
 import ./silence { Stretch }
 import ./slices { Split }
 import ./statistics { Estimate, Reading, Subject, Tally }
@@ -16,12 +17,10 @@ pub data Count { subject: Subject, seconds: Int }
 
 pub type Progress {
   pub readonly sample: Sample,
+  pub readonly settings: RunSettings,
   pub readonly tallies: List<Tally> = [],  // The last is for the detector that has the sample now.
   pub readonly stretch: Stretch = Stretch {},  // That of the last turn.
   pub readonly spent_seconds: Int = 0,
-  pub readonly slice_seconds: CountingTime,
-  pub readonly uses_limits: Bool,
-  pub readonly min_live_seconds: WholeSeconds,
   pub readonly was_judged_detected: Bool = false,
   rest_of_slice: Split = Split { sample: 0, background: 0 },
 }
@@ -41,25 +40,22 @@ pub type Progress {
   // What's recorded and planned on a detector is a whole number of slices, or ends at the cap.
   claim if @tallies.last() is some(tally) {
     planned = @rest_of_slice.sample + @rest_of_slice.background
-    planned <= @slice_seconds
-      and ((tally.sample.seconds + tally.background.seconds + planned) % @slice_seconds == 0
+    planned <= @settings.slice_seconds
+      and ((tally.sample.seconds + tally.background.seconds + planned) % @settings.slice_seconds
+          == 0
         or @spent_seconds + planned == @sample.cap_seconds)
   }
 
-  // Its name, its target, its cap and the length of its slices stay as they were asked for.
+  // The sample and the settings stay as they were asked for.
   claim every method {
-    identical(@sample, old @sample) and @slice_seconds == old @slice_seconds
-  }
-
-  claim every method {
-    @uses_limits == old @uses_limits and @min_live_seconds == old @min_live_seconds
+    identical(@sample, old @sample) and @settings == old @settings
   }
 
   claim every method except [record] { @was_judged_detected == old @was_judged_detected }
 
 // Whether what's planned is the two shares of a whole slice. Only the cap can make that shorter.
 pub spec fn Progress.is_at_start_of_slice(self) -> Bool {
-  length = min(@slice_seconds, @sample.cap_seconds - @spent_seconds)
+  length = min(@settings.slice_seconds, @sample.cap_seconds - @spent_seconds)
   @tallies.last() is some(tally)
     and @rest_of_slice == slices.split(length, tally)
     and @rest_of_slice.sample + @rest_of_slice.background == length
@@ -72,7 +68,7 @@ pub spec fn Progress.is_counted_for(self, seconds: Int) -> Bool {
 
 // Whether its detection limit is the one required or better, and none of its turns is low.
 pub spec fn Progress.meets_limit(self) -> Bool {
-  @uses_limits
+  @settings.uses_limits
     and @sample.limit_cps is some(limit)
     and detection.assess(@tallies) is some(found)
     and found.detection_limit <= limit
@@ -89,26 +85,21 @@ pub spec fn Progress.is_above_decision_level(self) -> Bool {
 pub spec fn is_judged_once(before: Progress, after: Progress) -> Bool {
   after.was_judged_detected
     == (before.was_judged_detected
-      or (after.is_counted_for(after.min_live_seconds)
+      or (after.is_counted_for(after.settings.min_live_seconds)
         and not after.has_silent_turn()
         and after.meets_limit()
         and after.is_above_decision_level()))
 }
 
-pub fn Progress.new(
-  sample: Sample,
-  slice_seconds: CountingTime,
-  uses_limits: Bool = false,
-  min_live_seconds: WholeSeconds = 0,
-) -> Progress {
-  Progress { sample, slice_seconds, uses_limits, min_live_seconds }
+pub fn Progress.new(sample: Sample, settings: RunSettings) -> Progress {
+  Progress { sample, settings }
 }
 
 pub fn Progress.estimate(self) -> Estimate? { statistics.estimate(@tallies) }
 
 // Returns none if there's no net rate, or the run doesn't use limits.
 pub fn Progress.detection(self) -> Detection? {
-  if @uses_limits { detection.assess(@tallies) } else { none }
+  if @settings.uses_limits { detection.assess(@tallies) } else { none }
 }
 
 // Whether its net rate takes in a turn in which the detector went silent.
@@ -134,7 +125,7 @@ fn Progress.is_detected(self) -> Bool { @detection() is some(found) and found.is
 // Whole microseconds are added, since seconds as floats could fall just short of an exact tie.
 fn Progress.has_min_live(self) -> Bool {
   live_micros = @tallies.sum(tally => i128(tally.sample.live_time.micros()))
-  live_micros >= i128(@min_live_seconds) * 1_000_000
+  live_micros >= i128(@settings.min_live_seconds) * 1_000_000
 }
 
 fn Progress.meets_target(self) -> Bool {
@@ -142,7 +133,7 @@ fn Progress.meets_target(self) -> Bool {
     and not @has_silent_turn()
     and @estimate() is some(estimate)
     and estimate.meets(@sample.target_percent)
-    and (not @uses_limits or @is_detected())
+    and (not @settings.uses_limits or @is_detected())
 }
 
 // A sample that was judged to be detected isn't judged again, since further looks would miss more
@@ -160,13 +151,13 @@ fn Progress.can_be_judged(self) -> Bool {
 // Returns none if the sample needs more counting.
 pub fn Progress.verdict(self) -> Verdict? {
   claim (result is some(:reached_target))
-    == (@is_counted_for(@min_live_seconds)
+    == (@is_counted_for(@settings.min_live_seconds)
       and not @has_silent_turn()
       and statistics.estimate(@tallies) is some(estimate)
       and estimate.meets(@sample.target_percent)
-      and (not @uses_limits or @is_above_decision_level()))
+      and (not @settings.uses_limits or @is_above_decision_level()))
   claim (result is some(:below_limit))
-    == (@is_counted_for(@min_live_seconds)
+    == (@is_counted_for(@settings.min_live_seconds)
       and not @has_silent_turn()
       and @meets_limit()
       and not @is_above_decision_level()
@@ -197,7 +188,7 @@ pub fn Progress.move_to(edit self, detector: Size, listed_rate: F64) {
   claim if @spent_seconds < @sample.cap_seconds { @next_count().subject is :background }
 
   tally = Tally { detector, listed_rate }
-  slice = min(@slice_seconds, @sample.cap_seconds - @spent_seconds)
+  slice = min(@settings.slice_seconds, @sample.cap_seconds - @spent_seconds)
   @rest_of_slice = slices.split(slice, tally)
   @tallies.push(tally)
   @stretch = Stretch {}
@@ -275,7 +266,7 @@ pub fn Progress.record(edit self, reading: Reading) {
   @stretch.watch(edit tally, reading)
   @spent_seconds += count.seconds
   if @rest_of_slice.sample == 0 {
-    slice = min(@slice_seconds, @sample.cap_seconds - @spent_seconds)
+    slice = min(@settings.slice_seconds, @sample.cap_seconds - @spent_seconds)
     @rest_of_slice = slices.split(slice, tally)
   }
 

@@ -1,5 +1,6 @@
 fn started(target_percent: F64, cap_seconds: Int, slice_seconds: Int = 60) -> Progress {
-  var progress = Progress(Sample { name: "s", target_percent, cap_seconds }, slice_seconds)
+  var progress =
+    Progress(Sample { name: "s", target_percent, cap_seconds }, RunSettings { slice_seconds })
   progress.move_to(0, 1.0)
   progress
 }
@@ -93,7 +94,8 @@ test "the shortest slice still counts both" {
 }
 
 test "a detector with no background at all still lets a sample reach its target" {
-  var progress = Progress(Sample { name: "s", target_percent: 5.0, cap_seconds: 6000 }, 60)
+  var progress =
+    Progress(Sample { name: "s", target_percent: 5.0, cap_seconds: 6000 }, RunSettings {})
   progress.move_to(0, 0.0)
   while progress.verdict() is none {
     count = progress.next_count()
@@ -135,8 +137,10 @@ test "a last second goes to a new detector's background, and the earlier rate st
 test "with limits, a sample reaches its target only when it's also detected" {
   uses_limits = each(false, true)
   net_counts = each(10, 15)
-  var progress =
-    Progress(Sample { name: "s", target_percent: 80.0, cap_seconds: 600 }, 60, uses_limits)
+  var progress = Progress(
+    Sample { name: "s", target_percent: 80.0, cap_seconds: 600 },
+    RunSettings { uses_limits },
+  )
   progress.move_to(0, 1.0)
   for counts in [20, 20 + net_counts] { progress.record(Reading { live_time: 30s, counts }) }
   expect progress.verdict() == if uses_limits and net_counts == 10 { none } else { :reached_target }
@@ -146,7 +150,7 @@ test "with limits, a sample reaches its target only when it's also detected" {
 // detection limit is 0.881 cps.
 fn limited(limit_cps: F64?, cap_seconds: Int = 600, listed_rate: F64 = 1.0) -> Progress {
   sample = Sample { name: "s", target_percent: 1.0, cap_seconds, limit_cps }
-  var progress = Progress(sample, 60, uses_limits: true)
+  var progress = Progress(sample, RunSettings { uses_limits: true })
   progress.move_to(0, listed_rate)
   progress
 }
@@ -254,7 +258,8 @@ test "a stretch ends with its turn" {
 // One slice is enough for its target at a net rate of 8 cps, and for a limit of 2 cps.
 fn timed(min_live_seconds: Int, limit_cps: F64? = none, cap_seconds: Int = 600) -> Progress {
   sample = Sample { name: "s", target_percent: 10.0, cap_seconds, limit_cps }
-  var progress = Progress(sample, 60, limit_cps is not none, min_live_seconds)
+  var progress =
+    Progress(sample, RunSettings { min_live_seconds, uses_limits: limit_cps is not none })
   progress.move_to(0, 1.0)
   progress
 }

@@ -45,7 +45,8 @@ fn result_text(progress: Progress) -> Str {
 }
 
 fn row(schedule: Schedule, progress: Progress) -> List<Text> {
-  claim result.size == headings(progress.uses_limits).size and result[0] == progress.sample.name
+  claim result.size == headings(schedule.settings.uses_limits).size
+    and result[0] == progress.sample.name
   claim result.last() == match progress.verdict() {
     some(:reached_target) => "reached target"
     some(:below_limit) => "below limit"
@@ -58,7 +59,7 @@ fn row(schedule: Schedule, progress: Progress) -> List<Text> {
 
   // Nor does one pass with less than the least live time.
   claim if result.last() == "reached target" or result.last() == "below limit" {
-    progress.is_counted_for(progress.min_live_seconds)
+    progress.is_counted_for(progress.settings.min_live_seconds)
   }
 
   // Nor with a silent turn in its net rate.
@@ -77,7 +78,7 @@ fn row(schedule: Schedule, progress: Progress) -> List<Text> {
   var cells: List<Text> = [progress.sample.name]
   cells.append(progress.estimate().map(estimate => estimate_cells(estimate)) else ["-", "-", "-"])
   cells.push("{progress.sample.target_percent}")
-  if progress.uses_limits {
+  if schedule.settings.uses_limits {
     shown = progress.detection().map(found => detection_cells(found, progress.is_in_doubt()))
     cells.append(shown else ["-", "-", "-"])
   }
@@ -148,7 +149,7 @@ fn summary(schedule: Schedule) -> Text {
 }
 
 pub fn text(schedule: Schedule) -> Text {
-  var rows: List<List<Text>> = [headings(schedule.uses_limits)]
+  var rows: List<List<Text>> = [headings(schedule.settings.uses_limits)]
   for job in schedule.jobs { rows.push(row(schedule, job.progress)) }
 
   // All but the first column and the last two are aligned right.

@@ -1,4 +1,5 @@
 import ./inputs { Sample }
+import ./run_settings { RunSettings }
 import ./statistics { Reading }
 
 fn Schedule.count(edit self, detector: Size, live_time: Duration, counts: Int) {
@@ -18,7 +19,8 @@ test "the report shows each sample's result, and what needs attention" {
     cap_seconds: 200,
   })
 
-  var schedule = Schedule(samples, [("A", 1.0), ("B", 1.0)], 200, max_rests: 0)
+  var schedule =
+    Schedule(samples, [("A", 1.0), ("B", 1.0)], RunSettings { slice_seconds: 200, max_rests: 0 })
   for detector in 0..2 { schedule.clear(detector) }
 
   schedule.count(0, 100s, 400)
@@ -54,7 +56,8 @@ test "with limits, the report says what was detected, and which backgrounds were
     cap_seconds: 400,
   })
 
-  var schedule = Schedule(samples, [("A", 0.5)], 200, uses_limits: true)
+  var schedule =
+    Schedule(samples, [("A", 0.5)], RunSettings { slice_seconds: 200, uses_limits: true })
   turns: List<List<Int>> = [[50, 900_000], [50, 50, 50, 50], [4, 4000], [0, 0]]
   for turn in turns {
     schedule.clear(0)
@@ -98,7 +101,8 @@ test "a limit is listed as not met only for a sample that hit its cap with a pla
   })
 
   samples.push(Sample { name: "stopped", target_percent: 1.0, cap_seconds: 400, limit_cps: 0.01 })
-  var schedule = Schedule(samples, [("A", 0.5)], 200, uses_limits: true)
+  var schedule =
+    Schedule(samples, [("A", 0.5)], RunSettings { slice_seconds: 200, uses_limits: true })
   schedule.clear(0)
   for (_, _, background, sample) in rows {
     for counts in [background, sample] { schedule.count(0, 100s, counts) }
@@ -119,8 +123,8 @@ test "a limit is listed as not met only for a sample that hit its cap with a pla
 }
 
 test "an aborted count doesn't end a stretch" {
-  var schedule =
-    Schedule([Sample { name: "s", target_percent: 1.0, cap_seconds: 60 }], [("A", 0.5)], 60)
+  samples = [Sample { name: "s", target_percent: 1.0, cap_seconds: 60 }]
+  var schedule = Schedule(samples, [("A", 0.5)], RunSettings {})
   schedule.clear(0)
   schedule.count(0, 30s, 0)
   expect schedule.next_step(0) is :count(_)
@@ -138,8 +142,8 @@ test "a rate is shown to two digits of its uncertainty" {
 }
 
 test "any readings can be reported" (sample: Reading, background: Reading) {
-  var schedule =
-    Schedule([Sample { name: "s", target_percent: 1.0, cap_seconds: 2 }], [("A", 0.0)], 2)
+  samples = [Sample { name: "s", target_percent: 1.0, cap_seconds: 2 }]
+  var schedule = Schedule(samples, [("A", 0.0)], RunSettings { slice_seconds: 2 })
   schedule.clear(0)
   for reading in [background, sample] { schedule.count(0, reading.live_time, reading.counts) }
   expect is_all_well(schedule) and text(schedule).contains("2 recorded")
@@ -147,7 +151,8 @@ test "any readings can be reported" (sample: Reading, background: Reading) {
 
 test "any readings can be reported with limits" (sample: Reading, background: Reading) {
   samples = [Sample { name: "s", target_percent: 1.0, cap_seconds: 2 }]
-  var schedule = Schedule(samples, [("A", 0.0)], 2, uses_limits: true)
+  var schedule =
+    Schedule(samples, [("A", 0.0)], RunSettings { slice_seconds: 2, uses_limits: true })
   schedule.clear(0)
   for reading in [background, sample] { schedule.count(0, reading.live_time, reading.counts) }
   expect is_all_well(schedule) and text(schedule).contains("2 recorded")

@@ -1,7 +1,8 @@
 // The sample queue, and what each detector is doing. It decides every step, and uses no ports.
 // Samples and detectors are known by their positions in their lists.
-import ./inputs { CountingTime, Name, RestCount, Sample, WholeSeconds }
+import ./inputs { Name, Sample }
 import ./progress { Count, Progress, gains, is_judged_once, keeps_silence }
+import ./run_settings { RestCount, RunSettings }
 import ./silence { Stretch }
 import ./statistics { Reading, Tally }
 
@@ -11,9 +12,6 @@ const max_aborts = 3
 
 // The turns that a sample may use on each detector.
 const max_turns = 2
-
-// This many rests add up to half an hour.
-pub const default_max_rests = 30
 
 pub type Place = queued | on_detector(Size) | done
 
@@ -46,8 +44,7 @@ pub type Step = count(Order) | clear | rest | wait | retire | finish
 pub type Schedule {
   pub readonly jobs: List<Job>,
   pub readonly stations: List<Station>,
-  pub readonly max_rests: RestCount,
-  pub readonly uses_limits: Bool,
+  pub readonly settings: RunSettings,
   pub readonly started: Int = 0,
   pub readonly recorded: Int = 0,
   pub readonly aborted: Int = 0,
@@ -116,7 +113,7 @@ pub type Schedule {
   // A detector can't fail forever. Every third abort and every failed clearing costs it a rest, and
   // only a recorded count, which uses some of a cap, gives its rests back.
   claim every station in @stations {
-    0 <= station.rests_in_a_row <= @max_rests
+    0 <= station.rests_in_a_row <= @settings.max_rests
       and if station.sample is not none and station.activity is :ready | :counting {
         station.aborts_in_a_row < 3
       }
@@ -139,18 +136,15 @@ pub type Schedule {
     @jobs.size == (old @jobs).size and @stations.size == (old @stations).size
   }
 
-  claim every method {
-    @max_rests == old @max_rests and @uses_limits == old @uses_limits
-  }
-  claim every job in @jobs { job.progress.uses_limits == @uses_limits }
+  // The settings never change. Each sample has a copy, so that its rules can't be asked under any
+  // others.
+  claim every method { @settings == old @settings }
+  claim every job in @jobs { job.progress.settings == @settings }
 
-  // The samples, the length of their slices and their least live time stay as they were asked for.
+  // The samples stay as they were asked for.
   claim every method {
     every sample, job in @jobs {
-      earlier = (old @jobs)[sample].progress
-      identical(job.progress.sample, earlier.sample)
-        and job.progress.slice_seconds == earlier.slice_seconds
-        and job.progress.min_live_seconds == earlier.min_live_seconds
+      identical(job.progress.sample, (old @jobs)[sample].progress.sample)
     }
   }
 
@@ -277,16 +271,11 @@ pub spec fn keeps_other_stations(before: Schedule, after: Schedule, detector: Si
 pub fn Schedule.new(
   samples: [Sample],
   detectors: [(Name, F64)],
-  slice_seconds: CountingTime,
-  max_rests: RestCount = default_max_rests,
-  uses_limits: Bool = false,
-  min_live_seconds: WholeSeconds = 0,
+  settings: RunSettings,
 ) -> Schedule {
   claim result.jobs.size == samples.size and result.stations.size == detectors.size
   claim every sample, job in result.jobs {
     identical(job.progress.sample, samples[sample])
-      and job.progress.slice_seconds == slice_seconds
-      and job.progress.min_live_seconds == min_live_seconds
       and job.progress.tallies.is_empty()
       and not job.progress.was_judged_detected
       and job.used_turns.is_empty()
@@ -304,15 +293,12 @@ pub fn Schedule.new(
   }
 
   claim result.started == 0 and result.recorded == 0 and not result.is_stopping
-  claim result.max_rests == max_rests and result.uses_limits == uses_limits
+  claim result.settings == settings
 
   Schedule {
-    jobs: samples.map(sample => Job {
-      progress: Progress(sample, slice_seconds, uses_limits, min_live_seconds),
-    }),
+    jobs: samples.map(sample => Job { progress: Progress(sample, settings) }),
     stations: detectors.map(((name, listed_rate)) => Station { name, listed_rate }),
-    max_rests,
-    uses_limits,
+    settings,
   }
 }
 
@@ -541,7 +527,7 @@ pub fn Schedule.confirm_cleared(edit self, detector: Size) {
 
   // Giving up a sample is the only reason to rest.
   claim if gives_up {
-    rests_or_retires(earlier, @stations[detector], @max_rests)
+    rests_or_retires(earlier, @stations[detector], @settings.max_rests)
   } else {
     @stations[detector].rests_in_a_row == earlier.rests_in_a_row
       and @stations[detector].is_due_a_rest == earlier.is_due_a_rest
@@ -570,7 +556,7 @@ pub fn Schedule.confirm_cleared(edit self, detector: Size) {
 
     aborted = @jobs[sample].progress.next_count()
     if aborted.subject is :sample { @jobs[sample].used_turns.push(detector) }
-    @stations[detector].rest_or_retire(@max_rests)
+    @stations[detector].rest_or_retire(@settings.max_rests)
   }
 
   @stations[detector].sample = none
@@ -590,13 +576,13 @@ pub fn Schedule.fail_clearing(edit self, detector: Size) {
   claim if earlier.activity is :unchecked or @is_stopping {
     @stations[detector].activity is :out_of_service
   } else {
-    rests_or_retires(earlier, @stations[detector], @max_rests)
+    rests_or_retires(earlier, @stations[detector], @settings.max_rests)
   }
 
   edit station = @stations[detector]
   if station.activity is :unchecked or @is_stopping {
     station.activity = :out_of_service
   } else {
-    station.rest_or_retire(@max_rests)
+    station.rest_or_retire(@settings.max_rests)
   }
 }

@@ -3,7 +3,7 @@ const faint = Reading { live_time: 1s, counts: 1 }
 
 fn unchecked(sample_names: [Str]) -> Schedule {
   samples = sample_names.map(name => Sample { name, target_percent: 1.0, cap_seconds: 20 })
-  Schedule(samples, [("A", 1.0), ("B", 1.0)], 60)
+  Schedule(samples, [("A", 1.0), ("B", 1.0)], RunSettings {})
 }
 
 fn cleared(sample_names: [Str]) -> Schedule {

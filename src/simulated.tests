@@ -1,4 +1,5 @@
 import ./inputs { Sample }
+import ./run_settings { RunSettings }
 import ./schedule { Schedule }
 
 fn mean_and_variance(values: [F64]) -> (F64, F64) {
@@ -25,7 +26,7 @@ test "results scatter around the true rate by their stated uncertainty" {
   samples =
     List.filled_by(300, n => Sample { name: "s{n}", target_percent: 5.0, cap_seconds: 9000 })
   net_rates = Map.of(samples, sample => ("{sample.name}", 2.0))
-  var schedule = Schedule(samples, [("A", 0.5), ("B", 1.5)], 120)
+  var schedule = Schedule(samples, [("A", 0.5), ("B", 1.5)], RunSettings { slice_seconds: 120 })
   counting.run(edit schedule, at => SimulatedDetector(0.5 + F64(at), net_rates, at), _ => {})
 
   errors = schedule.jobs.map(job => {
@@ -48,8 +49,8 @@ fn share_below_limit(net_rate: F64, background_rate: F64) -> F64 {
   })
 
   net_rates = Map.of(samples, sample => ("{sample.name}", net_rate))
-  var schedule =
-    Schedule(samples, [("A", background_rate), ("B", background_rate)], 300, uses_limits: true)
+  settings = RunSettings { slice_seconds: 300, uses_limits: true }
+  var schedule = Schedule(samples, [("A", background_rate), ("B", background_rate)], settings)
   counting.run(edit schedule, at => SimulatedDetector(background_rate, net_rates, at), _ => {})
   F64(schedule.jobs.count(job => job.progress.verdict() is some(:below_limit))) / 1000.0
 }
