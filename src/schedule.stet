@@ -13,6 +13,11 @@ const max_aborts = 3
 // The turns that a sample may use on each detector.
 const max_turns = 2
 
+// The claims have their own copies of those limits, as README.md gives them. If they shared the
+// code's, a slip in one would change the claims too, and they would still be proved.
+spec fn promised_aborts() -> Int { 3 }
+spec fn promised_turns() -> Int { 2 }
+
 pub type Place = queued | on_detector(Size) | done
 
 // A turn is a sample's stay on a detector. It's only used if it ends in aborted sample counts, and
@@ -50,9 +55,30 @@ pub type Schedule {
   pub readonly aborted: Int = 0,
   pub readonly is_stopping: Bool = false,
 }
-  // Every count that was started has been recorded or aborted, apart from one for each detector
-  // that's counting now.
-  claim @started == @recorded + @aborted + @stations.count(station => station.activity is :counting)
+  // ## What the run was given
+  // The settings never change. Each sample carries the same ones, since its verdict and the claims
+  // about its slices depend on them.
+  claim every method { @settings == old @settings }
+  claim every job in @jobs { job.progress.settings == @settings }
+
+  // The samples and the detectors stay as they were listed.
+  claim every method {
+    @jobs.size == (old @jobs).size and @stations.size == (old @stations).size
+  }
+
+  claim every method {
+    every sample, job in @jobs {
+      identical(job.progress.sample, (old @jobs)[sample].progress.sample)
+    }
+  }
+
+  claim every method {
+    every detector, station in @stations {
+      identical(station.listed_rate, (old @stations)[detector].listed_rate)
+    }
+  }
+
+  // ## Where each sample is
 
   // No two detectors have the same sample.
   claim every first, one in @stations {
@@ -78,28 +104,17 @@ pub type Schedule {
     }
   }
 
-  // What a detector records goes to a tally of its own, so it has its own background subtracted.
-  claim every detector, station in @stations {
-    if station.sample is some(sample) {
-      sample < @jobs.size
-        and @jobs[sample].progress.tallies.last() is some(tally)
-        and tally.detector == detector
-    }
+  // Until a detector confirms that it's idle and empty, it keeps its sample. And if it may still be
+  // running a count that was aborted, or one from an earlier run, it isn't given another.
+  claim every method except [confirm_cleared] {
+    every detector, earlier in old @stations { awaits_clearing(earlier, @stations[detector]) }
   }
 
-  // Each turn is held to the listed rate of its own detector, which stays as it was given.
-  claim every job in @jobs {
-    every tally in job.progress.tallies {
-      @stations.get(tally.detector) is some(station)
-        and identical(tally.listed_rate, station.listed_rate)
-    }
-  }
+  // ## Counts, and what they record
 
-  claim every method {
-    every detector, station in @stations {
-      identical(station.listed_rate, (old @stations)[detector].listed_rate)
-    }
-  }
+  // Every count that was started has been recorded or aborted, apart from one for each detector
+  // that's counting now.
+  claim @started == @recorded + @aborted + @stations.count(station => station.activity is :counting)
 
   // A count is always for a sample that has no verdict yet.
   claim every station in @stations {
@@ -107,44 +122,6 @@ pub type Schedule {
       station.sample is some(sample)
         and sample < @jobs.size
         and @jobs[sample].progress.verdict() is none
-    }
-  }
-
-  // A detector can't fail forever. Every third abort and every failed clearing costs it a rest, and
-  // only a recorded count, which uses some of a cap, gives its rests back.
-  claim every station in @stations {
-    0 <= station.rests_in_a_row <= @settings.max_rests
-      and if station.sample is not none and station.activity is :ready | :counting {
-        station.aborts_in_a_row < 3
-      }
-  }
-
-  claim every method except [record, confirm_cleared, fail_clearing] {
-    every detector, station in @stations {
-      station.rests_in_a_row == (old @stations)[detector].rests_in_a_row
-    }
-  }
-
-  // Nothing else makes a rest due, so each one is counted.
-  claim every method except [confirm_cleared, fail_clearing] {
-    every detector, station in @stations {
-      if station.is_due_a_rest { (old @stations)[detector].is_due_a_rest }
-    }
-  }
-
-  claim every method {
-    @jobs.size == (old @jobs).size and @stations.size == (old @stations).size
-  }
-
-  // The settings never change. Each sample has a copy, so that its rules can't be asked under any
-  // others.
-  claim every method { @settings == old @settings }
-  claim every job in @jobs { job.progress.settings == @settings }
-
-  // The samples stay as they were asked for.
-  claim every method {
-    every sample, job in @jobs {
-      identical(job.progress.sample, (old @jobs)[sample].progress.sample)
     }
   }
 
@@ -159,12 +136,53 @@ pub type Schedule {
       and every sample, job in @jobs { keeps_totals((old @jobs)[sample], job, @stations) }
   }
 
+  // What a detector records goes to a tally of its own, so it has its own background subtracted.
+  claim every detector, station in @stations {
+    if station.sample is some(sample) {
+      sample < @jobs.size
+        and @jobs[sample].progress.tallies.last() is some(tally)
+        and tally.detector == detector
+    }
+  }
+
+  // Each turn is held to the listed rate of its own detector.
+  claim every job in @jobs {
+    every tally in job.progress.tallies {
+      @stations.get(tally.detector) is some(station)
+        and identical(tally.listed_rate, station.listed_rate)
+    }
+  }
+
   // A sample's result is final once it has reached its target or its cap, or is below its limit.
   claim every method {
     every sample, earlier in old @jobs {
       if earlier.progress.verdict() is not none {
         identical(@jobs[sample].progress, earlier.progress)
       }
+    }
+  }
+
+  // ## Failures, and the end of the run
+
+  // A detector can't fail forever. Every third abort and every failed clearing costs it a rest, and
+  // only a recorded count, which uses some of a cap, gives its rests back.
+  claim every station in @stations {
+    0 <= station.rests_in_a_row <= @settings.max_rests
+      and if station.sample is not none and station.activity is :ready | :counting {
+        station.aborts_in_a_row < promised_aborts()
+      }
+  }
+
+  claim every method except [record, confirm_cleared, fail_clearing] {
+    every detector, station in @stations {
+      station.rests_in_a_row == (old @stations)[detector].rests_in_a_row
+    }
+  }
+
+  // Nothing else makes a rest due, so each one is counted.
+  claim every method except [confirm_cleared, fail_clearing] {
+    every detector, station in @stations {
+      if station.is_due_a_rest { (old @stations)[detector].is_due_a_rest }
     }
   }
 
@@ -182,20 +200,15 @@ pub type Schedule {
     }
   }
 
+  // Only `stop` stops a run, and nothing starts it again.
   claim every method except [stop] { @is_stopping == old @is_stopping }
-
-  // Until a detector confirms that it's idle and empty, it keeps its sample. And if it may still be
-  // running a count that was aborted, or one from an earlier run, it isn't given another.
-  claim every method except [confirm_cleared] {
-    every detector, earlier in old @stations { awaits_clearing(earlier, @stations[detector]) }
-  }
 
 // Whether the sample has its verdict, has used both its turns on this detector, or is stuck in a
 // detector that's out of service.
 pub spec fn Schedule.has_no_work(self, detector: Int, sample: Int) -> Bool {
   @jobs.get(sample) is some(job)
     and (job.progress.verdict() is not none
-      or job.turns_used_on(detector) >= 2
+      or job.turns_used_on(detector) >= promised_turns()
       or (job.place is :on_detector(holder) and @stations[holder].activity is :out_of_service))
 }
 
@@ -386,7 +399,7 @@ pub fn Schedule.next_step(edit self, detector: Size) -> Step {
   // one.
   claim if (old @stations)[detector].sample is none and @stations[detector].sample is some(taken) {
     used = (old @jobs)[taken].turns_used_on(detector)
-    used < 2 and every sample, job in old @jobs {
+    used < promised_turns() and every sample, job in old @jobs {
       if job.place is :queued {
         job.turns_used_on(detector) > used
           or (job.turns_used_on(detector) == used and sample >= taken)
@@ -521,7 +534,7 @@ pub fn Schedule.confirm_cleared(edit self, detector: Size) {
   // were aborted.
   spec earlier = (old @stations)[detector]
   spec has_work = (old self).has_work_in_hand(detector)
-  spec gives_up = has_work and earlier.aborts_in_a_row >= 3
+  spec gives_up = has_work and earlier.aborts_in_a_row >= promised_aborts()
   claim @stations[detector].aborts_in_a_row == earlier.aborts_in_a_row
   claim @stations[detector].sample == if has_work and not gives_up { earlier.sample } else { none }
 
