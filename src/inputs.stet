@@ -26,14 +26,22 @@ pub data Sample {
   limit_cps: Limit? = none,    // The detection limit that's required.
 }
 
-// Without --limits, that column is ignored, whatever it holds.
-Sample is csv.Csv { skip limit_cps }
+// The columns that every run reads. Without --limits, limit_cps is unused, whatever it holds.
+data SampleRow is csv.Csv {
+  name: Name,
+  target_percent: Percent,
+  cap_seconds: CountingTime,
+  expected_cps: Rate?,
+}
 
-data RowWithLimit is csv.Csv { sample: format.Flat<Sample>, limit_cps: Limit? }
+data LimitsRow is csv.Csv { common: format.Flat<SampleRow>, limit_cps: Limit? }
 
 pub data Detector { name: Name, background_cps: Rate, address: settings.Peer }
 
 data DetectorRow is csv.Csv { name: Name, background_cps: Rate, address: Text }
+
+// The headings include those of unused columns.
+data Sheet<Row> { headings: List<Text>, rows: List<Row> }
 
 pub data BadList { message: Text }
 
@@ -47,14 +55,23 @@ fn has_broken_cell(line: Str) -> Bool {
   rows.any(row => row.any(cell => cell.has('\r')))
 }
 
-fn decode<Row: csv.Csv + Owned>(text: Str) -> List<Row> {
+// Spaces and tabs around a heading or a cell are dropped.
+fn decode<Row: csv.Csv + Owned>(text: Str, optional_columns: [Str] = []) -> Sheet<Row> {
   // CSV lets a quoted cell span lines, so a ditto mark would swallow the rows down to the next one.
   if text.lines().find_where(line => has_broken_cell(line)) is some(at) {
     fail BadList { message: "a cell holds a line break, or a quote isn't closed, on line {at + 1}" }
   }
 
-  options = csv.RecordOptions { trim_cells: true, allow_missing: ["expected_cps", "limit_cps"] }
-  csv.decode<Row>(text, ',', options) catch e { fail BadList { message: "{e}" } }
+  options = csv.RecordOptions { trim_cells: true, allow_missing: optional_columns }
+  {
+    rows = csv.decode<Row>(text, ',', options)
+
+    // `csv.decode` doesn't return the headings that it matched the fields against.
+    names = csv.named_reader(text, ',').names
+    Sheet { headings: names.map(name => "{name.trim_chars(ascii_set(" \t"))}"), rows }
+  } catch e {
+    fail BadList { message: "{e}" }
+  }
 }
 
 // Two rows for one vial or one instrument would let it be used twice at once.
@@ -68,11 +85,7 @@ fn refuse_repeats(what: Str, names: [Text]) {
 }
 
 // limit_cps is optional, so under any other spelling it would pass for an unused column.
-fn refuse_misspelled_limits(text: Str) {
-  reader = csv.named_reader(text, ',') catch e { fail BadList { message: "{e}" } }
-
-  // These are trimmed just as `decode` trims them.
-  headings = reader.names.map(name => "{name.trim_chars(ascii_set(" \t"))}")
+fn refuse_misspelled_limits(headings: [Text]) {
   suspects = headings.filter(heading => heading.lower_ascii().contains("limit"))
   if suspects.is_empty() or suspects.has("limit_cps") { return }
 
@@ -82,14 +95,29 @@ fn refuse_misspelled_limits(text: Str) {
   }
 }
 
-pub fn parse_samples(text: Str, uses_limits: Bool) -> List<Sample> {
-  samples = if uses_limits {
-    decode<RowWithLimit>(text).map(row => Sample { ..row.sample.value, limit_cps: row.limit_cps })
-  } else {
-    decode<Sample>(text)
+fn SampleRow.sample(self, limit_cps: Limit?) -> Sample {
+  Sample {
+    name: @name,
+    target_percent: @target_percent,
+    cap_seconds: @cap_seconds,
+    expected_cps: @expected_cps,
+    limit_cps,
   }
+}
 
-  if uses_limits { refuse_misspelled_limits(text) }
+fn decode_with_limits(text: Str) -> List<Sample> {
+  sheet = decode<LimitsRow>(text, optional_columns: ["expected_cps", "limit_cps"])
+  refuse_misspelled_limits(sheet.headings)
+  sheet.rows.map(row => row.common.value.sample(row.limit_cps))
+}
+
+fn decode_without_limits(text: Str) -> List<Sample> {
+  sheet = decode<SampleRow>(text, optional_columns: ["expected_cps"])
+  sheet.rows.map(row => row.sample(limit_cps: none))
+}
+
+pub fn parse_samples(text: Str, uses_limits: Bool) -> List<Sample> {
+  samples = if uses_limits { decode_with_limits(text) } else { decode_without_limits(text) }
   if samples.is_empty() { fail BadList { message: "no samples are listed" } }
   refuse_repeats("sample", samples.map(sample => "{sample.name}"))
   samples
@@ -100,7 +128,7 @@ fn parse_address(text: Str) -> settings.Peer? { settings.parse_peer(try system.S
 // The list names hosts to connect to, so this has to be called inside `settings.load`.
 pub fn parse_detectors(text: Str) -> List<Detector> {
   var detectors = List<Detector>()
-  for row in decode<DetectorRow>(text) {
+  for row in decode<DetectorRow>(text).rows {
     address = parse_address(row.address)
       else fail BadList { message: "the address of detector {row.name} isn't HOST:PORT" }
     detectors.push(Detector { name: row.name, background_cps: row.background_cps, address })

@@ -20,6 +20,12 @@ test "--limits changes nothing in how the other columns are read" {
   expect outcome("{header}\n{rows}", true) == outcome("{header}\n{rows}", false)
 }
 
+test "a bad limit_cps is named ahead of any other fault in its row" {
+  list = "name,target_percent,cap_seconds,limit_cps\na,0,60,-1"
+  expect outcome(list, true).starts_with("limit_cps: ")
+  expect outcome(list, false).starts_with("target_percent: ")
+}
+
 table Note     | cell: Str           | is_one_line: Bool {
   blank        | ""                  | true
   word         | "river"             | true
@@ -36,7 +42,7 @@ table Note     | cell: Str           | is_one_line: Bool {
 // The same text serves as either list.
 fn names_read(text: Str, list: Str) -> Text {
   names = match list {
-    "detectors" => decode<DetectorRow>(text).map(it => "{it.name}")
+    "detectors" => decode<DetectorRow>(text).rows.map(it => "{it.name}")
     else => parse_samples(text, list == "samples with limits").map(it => "{it.name}")
   } catch e {
     return e.message

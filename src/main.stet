@@ -78,6 +78,8 @@ fn read_samples(path: Path, uses_limits: Bool) -> List<Sample> {
   parse_list(path, bytes, text => inputs.parse_samples(text, uses_limits))
 }
 
+// This list names hosts, and the program may only connect to one that's read in `settings.load`.
+// That takes a function that captures nothing, not even the path, so it gets the options again.
 fn read_detectors() -> List<Detector> {
   settings.load(() => {
     options = cli.given<Options>() catch e { fail Refusal { message: "{e}" } }
