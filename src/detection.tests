@@ -1,14 +1,7 @@
+// The totals here have dead time, which mustn't matter.
 import ./inputs { Rate }
 import ./statistics { Reading, Total }
-
-// Half of each preset time is dead time, which mustn't matter.
-fn total(live_seconds: Int, counts: Int) -> Total {
-  Total { seconds: 2 * live_seconds, live_time: 1s * live_seconds, counts }
-}
-
-fn turn(sample: Total, background: Total, listed_rate: F64 = 0.0) -> Tally {
-  Tally { detector: 0, listed_rate, sample, background }
-}
+import ./tally_helpers { half_dead, turn }
 
 fn assessed(tallies: [Tally]) -> Detection { assess(tallies) else panic("there's a net rate") }
 
@@ -18,31 +11,33 @@ fn figures(tallies: [Tally]) -> Text {
 }
 
 // S is 300, R is 3 and V is 604.8.
-expect figures([turn(total(300, 0), total(100, 50))]) == "0.146543 0.305833"
+expect figures([turn(half_dead(300, 0), half_dead(100, 50))]) == "0.146543 0.305833"
 
 // S is 400, R is 0.8 and V is 604.8 + 2000.4 × 0.25 × 1.25.
 test "each turn's background is weighed by its own ratio of times" {
-  expect figures([turn(total(300, 0), total(100, 50)), turn(total(100, 0), total(400, 2000))])
-    == "0.147073 0.300648"
+  expect figures([
+    turn(half_dead(300, 0), half_dead(100, 50)),
+    turn(half_dead(100, 0), half_dead(400, 2000)),
+  ]) == "0.147073 0.300648"
 }
 
 test "a turn that isn't in the net rate adds nothing, and isn't low" {
-  whole = turn(total(300, 0), total(100, 50))
-  half = each(turn(Total {}, total(100, 0), 5.0), turn(total(100, 900), Total {}, 5.0))
+  whole = turn(half_dead(300, 0), half_dead(100, 50))
+  half = each(turn(Total {}, half_dead(100, 0), 5.0), turn(half_dead(100, 900), Total {}, 5.0))
   expect assess([half]) is none
   expect assess([half, whole, half]) == assess([whole])
 }
 
 // The decision level is 43.96 net counts, over a background of 150. Both show as 0.15 cps.
 test "a sample is detected if its unrounded net rate is above the decision level" {
-  expect not assessed([turn(total(300, 193), total(100, 50))]).is_detected
-  expect assessed([turn(total(300, 194), total(100, 50))]).is_detected
+  expect not assessed([turn(half_dead(300, 193), half_dead(100, 50))]).is_detected
+  expect assessed([turn(half_dead(300, 194), half_dead(100, 50))]).is_detected
 }
 
 fn background_check(counts: Int, live_time: Duration, listed_rate: F64) -> Str {
   background = Total { seconds: 1000, live_time, counts }
-  healthy = turn(total(30, 0), total(500, 500), 1.0)
-  found = assessed([healthy, turn(total(7, 0), background, listed_rate), healthy])
+  healthy = turn(half_dead(30, 0), half_dead(500, 500), 1.0)
+  found = assessed([healthy, turn(half_dead(7, 0), background, listed_rate), healthy])
   expect found.has_low_turn or not found.has_too_low_turn
   if found.has_too_low_turn { "too low" } else if found.has_low_turn { "low" } else { "fine" }
 }

@@ -1,10 +1,4 @@
-fn total(seconds: Int, rate: Int) -> Total {
-  Total { seconds, live_time: 1s * seconds, counts: seconds * rate }
-}
-
-fn tally(sample: Total, background: Total, listed_rate: F64) -> Tally {
-  Tally { detector: 0, listed_rate, sample, background }
-}
+import ./tally_helpers { rate_for, turn }
 
 test "the first slice is split evenly" {
   expect split(60, Tally { detector: 0, listed_rate: 1.0 }) == Split { sample: 30, background: 30 }
@@ -12,19 +6,22 @@ test "the first slice is split evenly" {
 }
 
 test "nine times the background rate gets three times the time" {
-  expect split(60, tally(total(300, 9), total(100, 1), 1.0)) == Split { sample: 45, background: 15 }
+  expect split(60, turn(rate_for(300, 9), rate_for(100, 1), 1.0))
+    == Split { sample: 45, background: 15 }
 }
 
 test "a side that's far behind gets the whole slice" {
-  expect split(60, tally(total(30, 900), total(30, 1), 1.0)) == Split { sample: 60, background: 0 }
-  expect split(60, tally(total(900, 1), total(30, 1), 1.0)) == Split { sample: 0, background: 60 }
+  expect split(60, turn(rate_for(30, 900), rate_for(30, 1), 1.0))
+    == Split { sample: 60, background: 0 }
+  expect split(60, turn(rate_for(900, 1), rate_for(30, 1), 1.0))
+    == Split { sample: 0, background: 60 }
 }
 
 test "the listed rate steers the first slices, and a long measurement outweighs it" {
-  expect split(60, tally(total(30, 9), total(30, 1), 9.0)).sample == 31
-  expect split(60, tally(total(30, 9), total(30, 1), 1.0)).sample == 60
+  expect split(60, turn(rate_for(30, 9), rate_for(30, 1), 9.0)).sample == 31
+  expect split(60, turn(rate_for(30, 9), rate_for(30, 1), 1.0)).sample == 60
 
-  late = tally(total(3_000_000, 9), total(1_000_000, 1), 9.0)
+  late = turn(rate_for(3_000_000, 9), rate_for(1_000_000, 1), 9.0)
   expect split(4_000_000, late).sample / 10_000 == 299
 }
 
@@ -48,7 +45,7 @@ test "no other split leaves a smaller variance" (
     counts: gross * live_seconds,
   }
 
-  so_far = tally(counted, total(100 * background_seconds, background), F64(background))
+  so_far = turn(counted, rate_for(100 * background_seconds, background), F64(background))
   variances = List.filled_by(slice + 1, share => {
     sample_live = F64(100 * sample_seconds + share) * F64(live_percent) / 100.0
     F64(gross) / sample_live + F64(background) / F64(100 * background_seconds + slice - share)
