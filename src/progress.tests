@@ -1,7 +1,19 @@
-fn started(target_percent: F64, cap_seconds: Int, slice_seconds: Int = 60) -> Progress {
-  var progress =
-    Progress(Sample { name: "s", target_percent, cap_seconds }, RunSettings { slice_seconds })
-  progress.move_to(0, 1.0)
+const with_limits = RunSettings { uses_limits: true }
+
+fn with_min_live(min_live_seconds: Int, uses_limits: Bool = false) -> RunSettings {
+  RunSettings { min_live_seconds, uses_limits }
+}
+
+// A sample that has just been put on its first detector.
+fn started(
+  target_percent: F64,
+  cap_seconds: Int,
+  settings: RunSettings = RunSettings {},
+  limit_cps: F64? = none,
+  listed_rate: F64 = 1.0,
+) -> Progress {
+  var progress = Progress(Sample { name: "s", target_percent, cap_seconds, limit_cps }, settings)
+  progress.move_to(0, listed_rate)
   progress
 }
 
@@ -17,6 +29,13 @@ fn Progress.count_to_end(edit self, net_rate: Int) -> Text {
   var counts = List<Text>()
   while @verdict() is none { counts.push(@count_once(net_rate)) }
   counts.join(", ")
+}
+
+fn Progress.record_first_slice(edit self, background_counts: Int, sample_counts: Int) {
+  for counts in [background_counts, sample_counts] {
+    expect @verdict() is none
+    @record(Reading { live_time: 30s, counts })
+  }
 }
 
 test "a sample stops as soon as it reaches its target" {
@@ -62,8 +81,8 @@ test "an exact tie reaches a target, and a miss by one part in a billion doesn't
   n = each(1, 2)
   is_tie = each(true, false)
   exact_percent = 100.0 / F64(sigmas * n)
-  var progress =
-    started(if is_tie { exact_percent } else { exact_percent / (1.0 + 1e-9) }, 9000, 240)
+  target_percent = if is_tie { exact_percent } else { exact_percent / (1.0 + 1e-9) }
+  var progress = started(target_percent, 9000, RunSettings { slice_seconds: 240 })
   for turn in 0..n * n {
     if turn > 0 { progress.move_to(0, 1.0) }
     for reading in [background, sample] { progress.record(reading) }
@@ -88,15 +107,13 @@ test "a sample that's moved keeps its counts, and starts with the new background
 }
 
 test "the shortest slice still counts both" {
-  var progress = started(1.0, 2, slice_seconds: 2)
+  var progress = started(1.0, 2, RunSettings { slice_seconds: 2 })
   expect progress.count_to_end(8) == "background 1, sample 1"
   expect progress.estimate() is some(estimate) and estimate.net_rate == 8.0
 }
 
 test "a detector with no background at all still lets a sample reach its target" {
-  var progress =
-    Progress(Sample { name: "s", target_percent: 5.0, cap_seconds: 6000 }, RunSettings {})
-  progress.move_to(0, 0.0)
+  var progress = started(5.0, 6000, listed_rate: 0.0)
   while progress.verdict() is none {
     count = progress.next_count()
     counts = if count.subject is :sample { (count.seconds + 5) / 10 } else { 0 }
@@ -107,12 +124,13 @@ test "a detector with no background at all still lets a sample reach its target"
 }
 
 test "a slice that's longer than the cap is cut to it" {
-  var progress = started(1.0, 5, slice_seconds: each(6, Int.max_value()))
+  var progress = started(1.0, 5, RunSettings { slice_seconds: each(6, Int.max_value()) })
   expect progress.count_to_end(8) == "background 2, sample 3"
 }
 
 test "the longest cap and slice are shared without loss" {
-  var progress = started(1e-300, Int.max_value(), slice_seconds: Int.max_value() / 2)
+  settings = RunSettings { slice_seconds: Int.max_value() / 2 }
+  var progress = started(1e-300, Int.max_value(), settings)
   while progress.verdict() is none { progress.record(Reading { live_time: 1s, counts: 1 }) }
   expect progress.verdict() == :hit_cap and progress.spent_seconds == Int.max_value()
 }
@@ -137,47 +155,29 @@ test "a last second goes to a new detector's background, and the earlier rate st
 test "with limits, a sample reaches its target only when it's also detected" {
   uses_limits = each(false, true)
   net_counts = each(10, 15)
-  var progress = Progress(
-    Sample { name: "s", target_percent: 80.0, cap_seconds: 600 },
-    RunSettings { uses_limits },
-  )
-  progress.move_to(0, 1.0)
+  var progress = started(80.0, 600, RunSettings { uses_limits })
   for counts in [20, 20 + net_counts] { progress.record(Reading { live_time: 30s, counts }) }
   expect progress.verdict() == if uses_limits and net_counts == 10 { none } else { :reached_target }
 }
 
-// With 20 background counts and 30 s of each, the decision level is 11.9 net counts, and the
-// detection limit is 0.881 cps.
-fn limited(limit_cps: F64?, cap_seconds: Int = 600, listed_rate: F64 = 1.0) -> Progress {
-  sample = Sample { name: "s", target_percent: 1.0, cap_seconds, limit_cps }
-  var progress = Progress(sample, RunSettings { uses_limits: true })
-  progress.move_to(0, listed_rate)
-  progress
-}
-
-fn Progress.record_first_slice(edit self, background_counts: Int, sample_counts: Int) {
-  for counts in [background_counts, sample_counts] {
-    expect @verdict() is none
-    @record(Reading { live_time: 30s, counts })
-  }
-}
-
+// In the tests of limits, 20 background counts and 30 s of each give a decision level of 11.9 net
+// counts, and a detection limit of 0.881 cps.
 test "a quiet sample is below its limit once its detection limit is, even at its cap" {
-  var progress = limited(0.882, cap_seconds: each(600, 60))
+  var progress = started(1.0, each(600, 60), with_limits, limit_cps: 0.882)
   progress.record_first_slice(20, 31)
   expect progress.verdict() == :below_limit and not progress.is_unfinished()
 }
 
 test "a detection limit that's exactly the one required is enough" {
-  var without = limited(none)
+  var without = started(1.0, 600, with_limits, limit_cps: none)
   without.record_first_slice(20, 20)
-  var exact = limited(without.detection()?.detection_limit)
+  var exact = started(1.0, 600, with_limits, limit_cps: without.detection()?.detection_limit)
   exact.record_first_slice(20, 20)
   expect without.verdict() is none and exact.verdict() == :below_limit
 }
 
 test "a sample that's detected before it can be judged may still be below its limit" {
-  var progress = limited(0.5)
+  var progress = started(1.0, 600, with_limits, limit_cps: 0.5)
   progress.record_first_slice(20, 32)
   expect progress.is_detected()
   _ = progress.count_to_end(0)
@@ -185,7 +185,7 @@ test "a sample that's detected before it can be judged may still be below its li
 }
 
 test "a sample that's judged to be detected isn't judged again, even on another detector" {
-  var progress = limited(0.882)
+  var progress = started(1.0, 600, with_limits, limit_cps: 0.882)
   progress.record_first_slice(20, 32)
   if each(false, true) { progress.move_to(1, 1.0) }
   _ = progress.count_to_end(0)
@@ -193,13 +193,13 @@ test "a sample that's judged to be detected isn't judged again, even on another 
 }
 
 test "a sample is judged after a background count too" {
-  var progress = limited(0.88)
+  var progress = started(1.0, 600, with_limits, limit_cps: 0.88)
   progress.record_first_slice(30, 30)
   expect progress.count_to_end(0) == "background 30" and progress.verdict() == :below_limit
 }
 
 test "a low turn puts the judgment off until it's low no more" {
-  var progress = limited(100.0)
+  var progress = started(1.0, 600, with_limits, limit_cps: 100.0)
   progress.record_first_slice(2, each(2, 20))
   expect progress.verdict() is none
   _ = progress.count_to_end(0)
@@ -207,7 +207,7 @@ test "a low turn puts the judgment off until it's low no more" {
 }
 
 test "a turn that ended low is held to its own detector's rate, and rules out a judgment" {
-  var progress = limited(100.0)
+  var progress = started(1.0, 600, with_limits, limit_cps: 100.0)
   progress.record_first_slice(2, 2)
   progress.move_to(1, 0.0)
   _ = progress.count_to_end(0)
@@ -215,7 +215,8 @@ test "a turn that ended low is held to its own detector's rate, and rules out a 
 }
 
 test "a detector that counts nothing passes no sample, however small its listed rate" {
-  var progress = limited(F64.max_value(), listed_rate: each(5e-324, 1e-12, 0.3, 1e6))
+  listed_rate = each(5e-324, 1e-12, 0.3, 1e6)
+  var progress = started(1.0, 600, with_limits, F64.max_value(), listed_rate)
   live_time = each(1us, 1s)
   while progress.verdict() is none { progress.record(Reading { live_time, counts: 0 }) }
   expect progress.verdict() == :hit_cap
@@ -231,7 +232,7 @@ test "a silent turn keeps a sample from its target, even once it's on a working 
 }
 
 test "a sample with a silent turn isn't judged, though its background isn't low" {
-  var progress = limited(100.0)
+  var progress = started(1.0, 600, with_limits, limit_cps: 100.0)
   progress.record_first_slice(30, 0)
   _ = progress.count_to_end(each(0, 1))
   expect progress.verdict() == :hit_cap and not progress.was_judged_detected
@@ -255,25 +256,20 @@ test "a stretch ends with its turn" {
   expect not progress.has_silent_turn()
 }
 
-// One slice is enough for its target at a net rate of 8 cps, and for a limit of 2 cps.
-fn timed(min_live_seconds: Int, limit_cps: F64? = none, cap_seconds: Int = 600) -> Progress {
-  sample = Sample { name: "s", target_percent: 10.0, cap_seconds, limit_cps }
-  var progress =
-    Progress(sample, RunSettings { min_live_seconds, uses_limits: limit_cps is not none })
-  progress.move_to(0, 1.0)
-  progress
-}
-
+// In the tests of the least live time, one slice is enough for a target of 10% at a net rate of
+// 8 cps, and for a limit of 2 cps.
 test "exactly the least live time is enough, and a second more costs a whole count" {
   limit_cps = each(none, some(2.0))
-  var exact = timed(each(0, 30), limit_cps), longer = timed(each(31, 90), limit_cps)
+  uses_limits = limit_cps is not none
+  var exact = started(10.0, 600, with_min_live(each(0, 30), uses_limits), limit_cps)
+  var longer = started(10.0, 600, with_min_live(each(31, 90), uses_limits), limit_cps)
   expect exact.count_to_end(8) == "background 30, sample 30"
   expect longer.count_to_end(8) == "background 30, sample 30, sample 60"
   expect exact.verdict() == :reached_target and longer.verdict() == :reached_target
 }
 
 test "dead time adds nothing to the least live time, which is compared unrounded" {
-  var progress = timed(30)
+  var progress = started(10.0, 600, with_min_live(30))
   progress.record(Reading { live_time: 30s, counts: 30 })
   progress.record(Reading { live_time: 30s - 1us, counts: 270 })
   expect progress.verdict() is none
@@ -283,7 +279,7 @@ test "dead time adds nothing to the least live time, which is compared unrounded
 
 // As floats, ten tenths add up to less than 1.
 test "the live times of all of a sample's turns add up, exactly" {
-  var progress = timed(1, cap_seconds: 3600)
+  var progress = started(10.0, 3600, with_min_live(1))
   for turn in 0..10 {
     expect progress.verdict() is none
     if turn > 0 { progress.move_to(turn % 2, 1.0) }
@@ -295,7 +291,7 @@ test "the live times of all of a sample's turns add up, exactly" {
 }
 
 test "a target that was met before the least live time counts for nothing" {
-  var progress = timed(31)
+  var progress = started(10.0, 600, with_min_live(31))
   progress.record_first_slice(30, 180)
   expect progress.estimate() is some(estimate) and estimate.meets(10.0)
   _ = progress.count_to_end(0)
@@ -303,13 +299,13 @@ test "a target that was met before the least live time counts for nothing" {
 }
 
 test "a target that's missed at the least live time is still tested after every count" {
-  var progress = timed(31, cap_seconds: 3600), without = timed(0, cap_seconds: 3600)
+  var progress = started(10.0, 3600, with_min_live(31)), without = started(10.0, 3600)
   expect progress.count_to_end(1) == without.count_to_end(1)
   expect progress.verdict() == :reached_target and progress.tallies[0].sample.seconds > 90
 }
 
 test "a count before the least live time doesn't settle that a sample was detected" {
-  var progress = timed(300, limit_cps: 0.882, cap_seconds: 900)
+  var progress = started(10.0, 900, with_min_live(300, uses_limits: true), limit_cps: 0.882)
   progress.record_first_slice(20, 32)
   expect progress.is_detected()
   _ = progress.count_to_end(0)
@@ -317,7 +313,7 @@ test "a count before the least live time doesn't settle that a sample was detect
 }
 
 test "a sample that's quiet before the least live time, and detected at it, isn't judged again" {
-  var progress = timed(31, limit_cps: 2.0, cap_seconds: 7200)
+  var progress = started(10.0, 7200, with_min_live(31, uses_limits: true), limit_cps: 2.0)
   progress.record_first_slice(30, 30)
   while progress.tallies[0].sample.seconds == 30 { _ = progress.count_once(1) }
   expect progress.is_detected() and progress.verdict() is none
@@ -326,13 +322,14 @@ test "a sample that's quiet before the least live time, and detected at it, isn'
 }
 
 test "a cap that comes before the least live time still ends a sample, however good it looks" {
-  var progress = timed(each(31, 60, 61, Int.max_value()), limit_cps: 2.0, cap_seconds: 60)
+  settings = with_min_live(each(31, 60, 61, Int.max_value()), uses_limits: true)
+  var progress = started(10.0, 60, settings, limit_cps: 2.0)
   expect progress.count_to_end(each(0, 8)) == "background 30, sample 30"
   expect progress.verdict() == :hit_cap
 }
 
 test "the count that uses up a cap may also make up the least live time" {
-  var progress = timed(90, cap_seconds: 120)
+  var progress = started(10.0, 120, with_min_live(90))
   _ = progress.count_to_end(8)
   expect progress.spent_seconds == 120 and progress.verdict() == :reached_target
 }
