@@ -50,7 +50,7 @@ test "the report shows each sample's result, and what needs attention" {
 }
 
 test "with limits, the report says what was detected, and which backgrounds were too low" {
-  samples = ["hot", "blank", "silent", "halfway", "later"].map(name => Sample {
+  samples = ["hot", "blank", "low bg", "halfway", "later"].map(name => Sample {
     name,
     target_percent: 2.5,
     cap_seconds: 400,
@@ -69,12 +69,12 @@ test "with limits, the report says what was detected, and which backgrounds were
     Sample   Net cps  ± cps   ± %  Target %  Decision level  Detection limit  Detected  Sample live s  Background live s  Detector  Result
     hot       8999.5    9.5  0.11       2.5            0.18             0.38       yes          100.0              100.0  A         reached target
     blank      0.000  0.071     -       2.5            0.12             0.26        no          200.0              200.0  A         hit cap
-    silent     39.96   0.63  1.58       2.5           0.062             0.15         ?          100.0              100.0  A         reached target
+    low bg     39.96   0.63  1.58       2.5           0.062             0.15         ?          100.0              100.0  A         reached target
     halfway    0.000  0.014     -       2.5           0.028            0.084         ?          100.0              100.0  A         unfinished
     later          -      -     -       2.5               -                -         -            0.0                0.0  -         unfinished
 
     Hit the time cap: blank
-    Background too low: silent, halfway
+    Background too low: low bg, halfway
     Detector went silent: halfway
     Unfinished when the run was stopped: halfway, later
     Counts: 10 started, 10 recorded, 0 aborted

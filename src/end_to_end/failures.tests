@@ -41,7 +41,7 @@ table BadReply | text: Str?                  | reason: Str {
   stale        | "2 DONE 30 30\n"            | "unexpected reply: 2 DONE 30 30"
   too_long     | "3 DONE 31 9\n"             | "it reported a live time of 31s in 30s"
   hang_up      | ""                          | "it closed the connection"
-  silence      | none                        | "timed out"
+  no_reply     | none                        | "timed out"
 }
 
 test "a count that goes wrong is discarded and made again" with scenarios {
@@ -92,7 +92,7 @@ table BadClearing | text: Str?         | reason: Str {
   stale           | "1 EMPTY\n"        | "unexpected reply: 1 EMPTY"
   cut_short       | "# EMPTY"          | "the connection was lost"
   hang_up         | ""                 | "it closed the connection"
-  silence         | none               | "timed out"
+  no_reply        | none               | "timed out"
 }
 
 test "a sample goes to no other detector until its own says that it's empty" with scenarios {

@@ -1,5 +1,5 @@
-// Compares a sample's progress with a plain model of --limits, --min-live and silent turns, which
-// shares no code with it.
+// Compares a sample's progress with a plain model of its figures and its result: the target, the
+// cap, --limits, --min-live and silent turns. The model shares no code with what it checks.
 import ./inputs { Sample }
 import ./progress { Progress, Verdict }
 import ./run_settings { RunSettings }
