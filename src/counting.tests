@@ -1,119 +1,10 @@
-// These tests run the real tasks against a bench of fake detectors. The bench does whatever it's
-// told, even if that breaks a rule, and keeps its own books.
+// These tests run the real tasks and the real schedule on the fake bench.
 import sim
+import ./fake_bench { Bench, Chamber, FakeBench, FakeInstrument, Mishap, Outage, Vial }
 import ./inputs { Name, Sample }
 import ./report
 import ./run_settings { RunSettings, default_max_rests }
 import ./statistics { Subject, Tally }
-
-table Vial | net_rate: Int | cap_seconds: Int {
-  hot      | 99            | 600
-  warm     | 8             | 600
-  blank    | 0             | 100
-}
-
-// A count that hangs or breaks off goes on running until the detector is cleared.
-type Mishap = nothing | hangs | breaks_off | too_much_live_time
-
-data Chamber { running: Int = 0, holds: Text? = none }
-data Delivered { detector: Size, order: Order, reading: Reading }
-
-shared port Bench = FakeBench { begin, end, empty, next_mishap, is_sound, books }
-
-data FakeBench {
-  mishaps: List<Mishap> = [],
-  repeated: List<Mishap> = [],  // These follow `mishaps`, over and over.
-  chambers: List<Chamber> = List.filled(3, Chamber {}),
-  mishap_count: Int = 0,
-  begun: Int = 0,
-  last_begun_at: MonotonicTime? = none,
-  delivered: List<Delivered> = [],
-}
-
-fn FakeBench.begin(edit self, detector: Size, order: Order, now: MonotonicTime) {
-  edit chamber = @chambers[detector]
-  expect chamber.holds is none or chamber.holds == order.sample_name
-  chamber.running += 1
-  chamber.holds = order.sample_name
-  @begun += 1
-  @last_begun_at = now
-}
-
-fn FakeBench.end(edit self, delivered: Delivered) {
-  @chambers[delivered.detector].running -= 1
-  @delivered.push(delivered)
-}
-
-fn FakeBench.empty(edit self, detector: Size) { @chambers[detector] = Chamber {} }
-
-fn FakeBench.next_mishap(edit self, is_injected: Bool) -> Mishap {
-  if @mishaps.is_empty() { @mishaps = @repeated }
-  mishap: Mishap = if is_injected { :breaks_off } else { @mishaps.pop() else :nothing }
-  if mishap is not :nothing { @mishap_count += 1 }
-  mishap
-}
-
-fn FakeBench.books(self) -> FakeBench { self }
-
-// No detector holds two counts, and no sample is in two detectors.
-fn FakeBench.is_sound(self) -> Bool {
-  held = @chambers.filter_map(chamber => chamber.holds)
-  @chambers.all(chamber => chamber.running <= 1) and Set.of(held).size == held.size
-}
-
-// A time in which the first few detectors fail any count, and perhaps any clearing. They do so as
-// soon as they're asked, unless they hang.
-data Outage {
-  from: MonotonicTime,
-  length: Duration,
-  spoils_clearing: Bool = false,
-  hangs: Bool = false,
-  detector_count: DetectorCount = 3,
-}
-
-fn Outage.strike(self, detector: Size) {
-  if detector >= @detector_count or not (@from <= Clock.monotonic() < @from + @length) { return }
-  if @hangs { pass_time(forever) }
-  fail Fault { reason: "no power" }
-}
-
-data FakeInstrument { detector: Size, outage: Outage?, silent_from: MonotonicTime? }
-
-fn next_mishap(place: Str) -> Mishap { Bench.next_mishap(sim.should_fail(place)) }
-
-fn pass_time(time: Duration) {
-  if tasks.sleep(time) is not :woke { fail Fault { reason: "no answer" } }
-}
-
-FakeInstrument is Instrument {
-  fn clear(edit self) {
-    if @outage is some(outage) and outage.spoils_clearing { outage.strike(@detector) }
-
-    mishap = next_mishap("clear")
-    pass_time(if mishap is :hangs { forever } else { 1s })
-    if mishap is :breaks_off { fail Fault { reason: "jammed" } }
-    Bench.empty(@detector)
-  }
-
-  fn count(edit self, order: Order) -> Reading {
-    Bench.begin(@detector, order, Clock.monotonic())
-    if @outage is some(outage) { outage.strike(@detector) }
-
-    mishap = next_mishap("count")
-    preset = 1s * order.count.seconds
-    pass_time(if mishap is :hangs { forever } else { preset })
-    if mishap is :breaks_off { fail Fault { reason: "high voltage tripped" } }
-    if mishap is :too_much_live_time { return Reading { live_time: preset + 1ms, counts: 7 } }
-
-    vial = Vial.from_name(order.sample_name) else panic("only vials are listed")
-    rate = 1 + @detector + if order.count.subject is :sample { vial.net_rate } else { 0 }
-    is_silent = @silent_from is some(from) and Clock.monotonic() >= from
-    counts = if is_silent { 0 } else { rate * order.count.seconds }
-    reading = Reading { live_time: preset, counts }
-    Bench.end(Delivered { detector: @detector, order, reading })
-    reading
-  }
-}
 
 fn count_vials(
   detector_count: Size,

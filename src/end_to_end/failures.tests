@@ -1,6 +1,6 @@
 // Counts and clearings that fail, outages, and the rests that a failing detector takes.
 import server/scenarios { CommandResult, wait }
-import ../fake_detectors { FakeRack, OutageKind, Rack }
+import ../fake_rack { FakeRack, OutageKind, Rack }
 import ./lab {
   count, rehearsal_header, rehearse, start_counting, with_lab, write_detectors, write_samples,
 }

@@ -1,7 +1,7 @@
 // The tests in this folder run the real main on a simulated machine, with a fake rack of detectors
 // on its network. Each file has one subject, and these are the helpers that they share.
 import server/scenarios { CommandResult, run_command, start_command, write_file }
-import ../fake_detectors { Rack }
+import ../fake_rack { Rack }
 import ../main
 
 pub const sample_header = "name,target_percent,cap_seconds"
@@ -17,7 +17,7 @@ pub fn write_detectors(rows: Str) { write_file("detectors.csv", "{detector_heade
 
 // Throughout the scene, no detector may hold two counts, and no sample may be in two detectors.
 pub fn with_lab(scene: fn()) {
-  scenarios.run(main.main, autostart: false, beside: fake_detectors.serve, () => {
+  scenarios.run(main.main, autostart: false, beside: fake_rack.serve, () => {
     write_samples("hot,1,3600\nblank,5,120\n")
     write_detectors("A,1,127.0.0.1:7001\nB,4,127.0.0.1:7002\n")
     always(() => Rack.is_sound(), () => scene())

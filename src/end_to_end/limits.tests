@@ -1,6 +1,6 @@
 // What --limits adds: what was detected, stopping at a limit, and backgrounds that are too low.
 import server/scenarios { CommandResult }
-import ../fake_detectors { FakeRack, Rack }
+import ../fake_rack { FakeRack, Rack }
 import ./lab { count, rehearsal_header, rehearse, with_lab, write_detectors }
 
 with Rack = FakeRack.new()

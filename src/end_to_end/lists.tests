@@ -1,6 +1,6 @@
 // Which lists are refused before anything is counted, and which columns are read.
 import server/scenarios { CommandResult, run_command, write_file }
-import ../fake_detectors { FakeRack, Rack }
+import ../fake_rack { FakeRack, Rack }
 import ./lab {
   count, detector_header, limit_header, rehearsal_header, rehearse, sample_header, with_lab,
   write_detectors, write_samples,

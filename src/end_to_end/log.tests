@@ -1,6 +1,6 @@
 // The file that --log adds a row to as each count ends.
 import server/scenarios { CommandResult, read_file, set_disk_fault, wait, write_file }
-import ../fake_detectors { FakeRack, Rack }
+import ../fake_rack { FakeRack, Rack }
 import ./lab {
   count, rehearse, sample_header, start_counting, with_lab, write_detectors, write_samples,
 }

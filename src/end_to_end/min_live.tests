@@ -1,6 +1,6 @@
 // The least counting time that --min-live gives every sample.
 import server/scenarios { CommandResult, run_command, wait }
-import ../fake_detectors { FakeRack, Rack }
+import ../fake_rack { FakeRack, Rack }
 import ./lab { count, limit_header, rehearse, start_counting, with_lab, write_samples }
 
 with Rack = FakeRack.new()

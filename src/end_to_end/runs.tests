@@ -1,6 +1,6 @@
 // An ordinary run: its commands, its slices and its report, and a rehearsal of one.
 import server/scenarios { CommandResult }
-import ../fake_detectors { FakeRack, Rack }
+import ../fake_rack { FakeRack, Rack }
 import ./lab {
   count, rehearsal_header, rehearse, start_counting, with_lab, write_detectors, write_samples,
 }

@@ -1,6 +1,6 @@
 // A run that is stopped by a signal, or killed.
 import server/scenarios { wait }
-import ../fake_detectors { FakeRack, Rack }
+import ../fake_rack { FakeRack, Rack }
 import ./lab { count, start_counting, with_lab, write_samples }
 
 with Rack = FakeRack.new()

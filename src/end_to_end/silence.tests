@@ -1,6 +1,6 @@
 // A detector that goes on answering, but counts nothing.
 import server/scenarios { CommandResult }
-import ../fake_detectors { FakeRack, Rack }
+import ../fake_rack { FakeRack, Rack }
 import ./lab { count, with_lab, write_detectors, write_samples }
 
 with Rack = FakeRack.new()

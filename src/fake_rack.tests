@@ -1,5 +1,6 @@
 // Two detectors that speak the line protocol on the simulated network. They have no noise or dead
 // time. Unlike real ones, they go on counting after a connection ends, until they're cleared.
+// They serve the tests in end_to_end/, and fake_bench.tests says why there's a second fake.
 import net
 import streams
 import tasks
