@@ -1,6 +1,7 @@
 // These tests run the real tasks and the real schedule on the fake bench.
 import sim
-import ./fake_bench { Bench, Chamber, FakeBench, FakeInstrument, Mishap, Outage, Vial }
+import ./chambers { Chamber }
+import ./fake_bench { Bench, FakeBench, FakeInstrument, Mishap, Outage, Vial }
 import ./inputs { Name, Sample }
 import ./report
 import ./run_settings { RunSettings, default_max_rests }

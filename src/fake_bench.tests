@@ -6,6 +6,7 @@
 // books. The one in fake_rack.tests is at the far end of the wire, for tests of the whole program.
 import sim
 import tasks
+import ./chambers { Chamber, are_sound }
 import ./counting { Fault, Instrument }
 import ./schedule { Order }
 import ./statistics { Reading }
@@ -19,7 +20,6 @@ pub table Vial | net_rate: Int | cap_seconds: Int {
 // A count that hangs or breaks off goes on running until the detector is cleared.
 pub type Mishap = nothing | hangs | breaks_off | too_much_live_time
 
-pub data Chamber { running: Int = 0, holds: Text? = none }
 pub data Delivered { detector: Size, order: Order, reading: Reading }
 
 pub shared port Bench = FakeBench { begin, end, empty, next_mishap, is_sound, books }
@@ -59,11 +59,7 @@ pub fn FakeBench.next_mishap(edit self, is_injected: Bool) -> Mishap {
 
 pub fn FakeBench.books(self) -> FakeBench { self }
 
-// No detector holds two counts, and no sample is in two detectors.
-pub fn FakeBench.is_sound(self) -> Bool {
-  held = @chambers.filter_map(chamber => chamber.holds)
-  @chambers.all(chamber => chamber.running <= 1) and Set.of(held).size == held.size
-}
+pub fn FakeBench.is_sound(self) -> Bool { are_sound(@chambers) }
 
 // A time in which the first few detectors fail any count, and perhaps any clearing. They do so as
 // soon as they're asked, unless they hang.

@@ -4,26 +4,23 @@
 import net
 import streams
 import tasks
+import ./chambers { Chamber, are_sound }
 
 const first_port = 7001
 const background_rates = [1, 4]
 
-data Chamber {
-  running: Int = 0,
-  clearings: Int = 0,
-  holds: Text? = none,
-  commands: List<Text> = [],
-}
+data Slot { chamber: Chamber = Chamber {}, clearings: Int = 0, commands: List<Text> = [] }
 
 // `reply` is sent in place of the right one. If it isn't a whole line, the detector then hangs up.
 // If it's none, nothing is sent. A count that's sabotaged goes on running, and a CLEAR that's
 // sabotaged clears nothing.
 pub data Sabotage { command: Text, reply: Text? }
 
-// It begins with the first sample count. A detector that hangs up does so on every command, and
-// one with no high voltage still clears.
+// A detector that hangs up does so on every command, and one with no high voltage still clears.
 pub type OutageKind = hangs_up | no_high_voltage
-pub data Outage { kind: OutageKind, length: Duration, began: MonotonicTime? = none }
+
+// An outage as it shows in the replies. It begins with the first sample count.
+data WireOutage { kind: OutageKind, length: Duration, began: MonotonicTime? = none }
 
 pub shared port Rack = FakeRack {
   begin,
@@ -41,10 +38,10 @@ pub shared port Rack = FakeRack {
 }
 
 pub type FakeRack {
-  chambers: List<Chamber> = List.filled(2, Chamber {}),
+  slots: List<Slot> = List.filled(2, Slot {}),
   planned: List<Sabotage> = [],
   planned_replies: Map<Text, Text> = Map(),
-  outage: Outage? = none,
+  outage: WireOutage? = none,
   last_counts: List<Int>? = none,
 }
 
@@ -52,37 +49,31 @@ pub fn FakeRack.new() -> FakeRack { FakeRack {} }
 
 // Returns a mark by which `end` can tell that the count was stopped in the meantime.
 pub fn FakeRack.begin(edit self, detector: Size, line: Str, is_sabotaged: Bool) -> Int {
-  edit chamber = @chambers[detector]
-  chamber.commands.push(line)
-  if line.ends_with(" CLEAR") and is_sabotaged { return chamber.clearings }
+  edit slot = @slots[detector]
+  slot.commands.push(line)
+  if line.ends_with(" CLEAR") and is_sabotaged { return slot.clearings }
 
   words = line.words().list()
-  chamber.holds = if words[1] == "SAMPLE" { words[3] } else { none }
+  slot.chamber.holds = if words[1] == "SAMPLE" { words[3] } else { none }
   if words[1] == "CLEAR" {
-    chamber.running = 0
-    chamber.clearings += 1
+    slot.chamber.running = 0
+    slot.clearings += 1
   } else {
-    chamber.running += 1
+    slot.chamber.running += 1
   }
 
-  chamber.clearings
+  slot.clearings
 }
 
 pub fn FakeRack.end(edit self, detector: Size, mark: Int) {
-  if @chambers[detector].clearings == mark { @chambers[detector].running -= 1 }
+  if @slots[detector].clearings == mark { @slots[detector].chamber.running -= 1 }
 }
 
-// No detector holds two counts, and no sample is in both.
-pub fn FakeRack.is_sound(self) -> Bool {
-  @chambers.all(chamber => chamber.running <= 1)
-    and (@chambers[0].holds is none or @chambers[0].holds != @chambers[1].holds)
-}
+pub fn FakeRack.is_sound(self) -> Bool { are_sound(@slots.map(slot => slot.chamber)) }
 
-pub fn FakeRack.is_empty(self) -> Bool {
-  @chambers.all(chamber => chamber.running == 0 and chamber.holds is none)
-}
+pub fn FakeRack.is_empty(self) -> Bool { @slots.all(slot => slot.chamber == Chamber {}) }
 
-pub fn FakeRack.commands(self, detector: Size) -> List<Text> { @chambers[detector].commands }
+pub fn FakeRack.commands(self, detector: Size) -> List<Text> { @slots[detector].commands }
 
 pub fn FakeRack.sabotage(edit self, command: Str, reply: Str?) {
   @planned.push(Sabotage { command, reply })
@@ -98,7 +89,7 @@ pub fn FakeRack.reply_in_place_of(edit self, command: Str, true_reply: Str) -> T
 }
 
 pub fn FakeRack.plan_outage(edit self, kind: OutageKind, length: Duration) {
-  @outage = Outage { kind, length }
+  @outage = WireOutage { kind, length }
 }
 
 // The next counts give these totals, and all later ones give 0.
@@ -109,7 +100,7 @@ pub fn FakeRack.counts_in_place_of(edit self, true_counts: Int) -> Int {
 }
 
 // What's sent in place of the right reply, or none if the command is spared.
-fn Outage.reply_to(edit self, line: Str, now: MonotonicTime) -> Text? {
+fn WireOutage.reply_to(edit self, line: Str, now: MonotonicTime) -> Text? {
   words = line.words().list()
   if @began is none and words[1] == "SAMPLE" { @began = now }
   if now >= (try @began) + @length { return none }
