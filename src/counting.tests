@@ -1,46 +1,53 @@
 // These tests run the real tasks and the real schedule on the fake bench.
 import sim
 import ./chambers { Chamber }
-import ./fake_bench { Bench, FakeBench, FakeInstrument, Mishap, Outage, Vial }
+import ./fake_bench { Bench, FakeBench, FakeInstrument, Mishap, Outage, Silence, Vial }
 import ./inputs { Name, Sample }
 import ./report
-import ./run_settings { RunSettings, default_max_rests }
+import ./run_settings { RunSettings }
 import ./statistics { Subject, Tally }
 
+type DetectorCount = Int where 1 <= it <= 3
+
+const with_limits = RunSettings { uses_limits: true }
+
+// In a run that uses limits, each vial's is 2 cps.
 fn count_vials(
   detector_count: Size,
-  outage: Outage? = none,
+  settings: RunSettings = RunSettings {},
   time_to_log: Duration = 0s,
-  max_rests: Int = default_max_rests,
-  limit_cps: F64? = none,
-  silent_count: Int = 0,  // The first few detectors answer, but count nothing.
-  silent_after: Duration = 0s,
-  min_live_seconds: Int = 0,
 ) -> Schedule {
   samples = Vial.all.map(it => Sample {
     name: it.name,
     target_percent: 5.0,
     cap_seconds: it.cap_seconds,
-    limit_cps,
+    limit_cps: if settings.uses_limits { 2.0 } else { none },
   })
 
   detectors = List.filled_by(detector_count, at => (Name("D{at}"), F64(at + 1)))
-  settings = RunSettings { min_live_seconds, max_rests, uses_limits: limit_cps is not none }
   var schedule = Schedule(samples, detectors, settings)
-  silent_from = Clock.monotonic() + silent_after
   always(
     () => Bench.is_sound(),
     () => run(
       edit schedule,
-      detector => FakeInstrument {
-        detector,
-        outage,
-        silent_from: if detector < silent_count { silent_from } else { none },
-      },
+      detector => FakeInstrument { detector },
       _ => if time_to_log > 0s { expect tasks.sleep(time_to_log) is :woke },
     ),
   )
   schedule
+}
+
+// Stops the run as a signal would, unless it has ended by then.
+fn count_and_stop(
+  detector_count: Size,
+  after: Duration,
+  settings: RunSettings = RunSettings {},
+  time_to_log: Duration = 0s,
+) -> Schedule {
+  tasks.cancel_when(
+    () => count_vials(detector_count, settings, time_to_log),
+    () => sim.sleep(after),
+  )
 }
 
 // What was recorded is exactly what the detectors delivered, and every other count was aborted.
@@ -106,8 +113,6 @@ test "in any order, the books balance, and two failures cost no sample its resul
   }
 }
 
-type DetectorCount = Int where 1 <= it <= 3
-
 test "however the detectors fail, nothing is half-recorded or forgotten" (
   mishaps: List<Mishap>,
   detector_count: DetectorCount,
@@ -123,7 +128,8 @@ test "however the detectors fail, nothing is half-recorded or forgotten" (
 }
 
 test "a fault that lasts five seconds doesn't end the night" with Bench = FakeBench {} {
-  schedule = count_vials(1, Outage { from: Clock.monotonic(), length: 5s })
+  Bench.plan_outage(Outage { from: Clock.monotonic(), length: 5s })
+  schedule = count_vials(1)
   expect schedule.jobs.all(job => job.progress.verdict() is not none)
 }
 
@@ -137,7 +143,8 @@ test "an outage of under twenty seconds costs no sample its turn, and no detecto
   detector_count: DetectorCount,
 ) with Bench = FakeBench {} {
   from = Clock.monotonic() + 1s * second
-  schedule = count_vials(detector_count, Outage { from, length: 1ms * length_ms, spoils_clearing })
+  Bench.plan_outage(Outage { from, length: 1ms * length_ms, spoils_clearing })
+  schedule = count_vials(detector_count)
   expect_books_balance(schedule)
   expect schedule.jobs.all(job => job.place is :done and job.progress.tallies.size == 1)
   expect schedule.stations.all(station => station.activity is :ready)
@@ -155,15 +162,15 @@ test "an outage of under half an hour costs no sample its result, and no detecto
   struck_count: DetectorCount,
   detector_count: DetectorCount,
 ) with Bench = FakeBench {} {
-  outage = Outage {
+  Bench.plan_outage(Outage {
     from: Clock.monotonic() + 1s * second,
     length: 1ms * length_ms,
     spoils_clearing,
     hangs,
     detector_count: struck_count,
-  }
+  })
 
-  schedule = count_vials(detector_count, outage)
+  schedule = count_vials(detector_count)
   expect_books_balance(schedule)
   expect schedule.jobs.all(job => job.place is :done)
   expect schedule.stations.all(station => station.activity is :ready)
@@ -172,8 +179,8 @@ test "an outage of under half an hour costs no sample its result, and no detecto
 test "the longest outage that has to be ridden out is, whichever count it meets"
     with Bench = FakeBench {} {
   from = Clock.monotonic() + each(1s, 31s, 62s)
-  outage = Outage { from, length: 30m - 1ms, spoils_clearing: each(false, true) }
-  schedule = count_vials(each(1, 3), outage)
+  Bench.plan_outage(Outage { from, length: 30m - 1ms, spoils_clearing: each(false, true) })
+  schedule = count_vials(each(1, 3))
   expect report.is_all_well(schedule)
 }
 
@@ -184,15 +191,15 @@ test "with limits, an outage of under half an hour still leaves every sample fin
   detector_count: DetectorCount,
 ) with Bench = FakeBench {} {
   from = Clock.monotonic() + 1s * second
-  outage = Outage { from, length: 1ms * length_ms, spoils_clearing }
-  schedule = count_vials(detector_count, outage, limit_cps: 2.0)
+  Bench.plan_outage(Outage { from, length: 1ms * length_ms, spoils_clearing })
+  schedule = count_vials(detector_count, with_limits)
   expect_books_balance(schedule)
   expect report.is_all_well(schedule)
 }
 
 test "each detector judges its own sample, and a blank gets no count once it's below its limit"
     with Bench = FakeBench {} {
-  schedule = count_vials(3, limit_cps: 2.0)
+  schedule = count_vials(3, with_limits)
   expect schedule.jobs.map(job => job.progress.spent_seconds) == [60, 139, 60]
   expect schedule.jobs.map(job => job.progress.verdict())
     == [some(:reached_target), some(:reached_target), some(:below_limit)]
@@ -206,7 +213,8 @@ test "whichever detectors fail or count nothing, no active sample passes as belo
   detector_count: DetectorCount,
   silent_count: SilentCount,
 ) with Bench = FakeBench { mishaps } {
-  schedule = count_vials(detector_count, limit_cps: 2.0, silent_count: silent_count)
+  Bench.plan_silence(Silence { from: Clock.monotonic(), detector_count: silent_count })
+  schedule = count_vials(detector_count, with_limits)
   expect_books_balance(schedule)
   expect_nothing_neglected(schedule)
 
@@ -224,8 +232,8 @@ test "however the detectors fail, no sample passes on less than the least live t
   detector_count: DetectorCount,
   min_live_seconds: MinLive,
 ) with Bench = FakeBench { mishaps } {
-  limit_cps = each(none, some(2.0))
-  schedule = count_vials(detector_count, limit_cps: limit_cps, min_live_seconds: min_live_seconds)
+  settings = RunSettings { min_live_seconds, uses_limits: each(false, true) }
+  schedule = count_vials(detector_count, settings)
   expect_books_balance(schedule)
   expect_nothing_neglected(schedule)
 
@@ -260,13 +268,10 @@ test "whenever detectors go silent, a net rate with half a minute of that neithe
   second: CountingSecond,
   min_live_seconds: MinLive,
 ) with Bench = FakeBench { mishaps } {
-  schedule = count_vials(
-    detector_count,
-    limit_cps: each(none, some(2.0)),
-    silent_count: silent_count,
-    silent_after: 1s * second,
-    min_live_seconds: min_live_seconds,
-  )
+  from = Clock.monotonic() + 1s * second
+  Bench.plan_silence(Silence { from, detector_count: silent_count })
+  settings = RunSettings { min_live_seconds, uses_limits: each(false, true) }
+  schedule = count_vials(detector_count, settings)
   expect_books_balance(schedule)
   expect_nothing_neglected(schedule)
 
@@ -279,7 +284,7 @@ test "whenever detectors go silent, a net rate with half a minute of that neithe
     if turns.any(turn => lost_seconds(turn, vial) >= 30) {
       row = lines[1 + Int(vial)]
       expect not row.ends_with("reached target") and not row.ends_with("below limit")
-      expect row.contains(" ? ") == schedule.settings.uses_limits
+      expect row.contains(" ? ") == settings.uses_limits
       expect listed.contains(vial.name) and not report.is_all_well(schedule)
     }
   }
@@ -293,10 +298,7 @@ test "a run ends by itself, even if the failures never do" (
   max_rests: FewRests,
   detector_count: DetectorCount,
 ) with Bench = FakeBench { mishaps, repeated } {
-  schedule = tasks.cancel_when(
-    () => count_vials(detector_count, max_rests: max_rests),
-    () => sim.sleep(1000h),
-  )
+  schedule = count_and_stop(detector_count, after: 1000h, settings: RunSettings { max_rests })
   expect not schedule.is_stopping
   expect_books_balance(schedule)
   expect_nothing_neglected(schedule)
@@ -305,14 +307,14 @@ test "a run ends by itself, even if the failures never do" (
 test "an outage that never ends puts every detector out of service after its 30 rests"
     with Bench = FakeBench {} {
   from = Clock.monotonic() + 31s
-  outage = Outage {
+  Bench.plan_outage(Outage {
     from,
     length: 1000h,
     spoils_clearing: each(false, true),
     hangs: each(false, true),
-  }
+  })
 
-  schedule = count_vials(3, outage)
+  schedule = count_vials(3)
   expect schedule.stations.all(it => it.activity is :out_of_service and it.rests_in_a_row == 30)
   expect_books_balance(schedule)
 }
@@ -324,7 +326,7 @@ test "a run that's stopped at any time ends every count, and clears the detector
   mishaps: List<Mishap>,
 ) with Bench = FakeBench { mishaps } {
   began = Clock.monotonic()
-  schedule = tasks.cancel_when(() => count_vials(2), () => sim.sleep(1s * second))
+  schedule = count_and_stop(2, after: 1s * second)
   expect_books_balance(schedule)
   expect Clock.monotonic() - began < 1s * second + handling_time * 2
 }
@@ -337,7 +339,7 @@ test "the report names each unfinished sample, and blames a stop only if there w
   // All else happens on a whole second, so the run can't end at the instant of the stop.
   stop_after = each(1s * second + 0.5s, 24h)
   began = Clock.monotonic()
-  schedule = tasks.cancel_when(() => count_vials(detector_count), () => sim.sleep(stop_after))
+  schedule = count_and_stop(detector_count, after: stop_after)
   was_stopped = Clock.monotonic() - began >= stop_after
 
   unfinished =
@@ -357,10 +359,7 @@ test "however slow the log is, no count is started after a stop" (
   detector_count: DetectorCount,
 ) with Bench = FakeBench { mishaps } {
   stopped_at = Clock.monotonic() + 1s * second
-  schedule = tasks.cancel_when(
-    () => count_vials(detector_count, time_to_log: 1s * log_seconds),
-    () => sim.sleep(1s * second),
-  )
+  schedule = count_and_stop(detector_count, after: 1s * second, time_to_log: 1s * log_seconds)
   expect_books_balance(schedule)
   if Bench.books().last_begun_at is some(begun_at) { expect begun_at <= stopped_at }
 }
@@ -368,38 +367,34 @@ test "however slow the log is, no count is started after a stop" (
 test "in any order, a stop at the instant that counts end loses none of them"
     with Bench = FakeBench {} {
   second = each(1, 31, 61, 62)
-  schedule = simulate(() => tasks.cancel_when(() => count_vials(3), () => sim.sleep(1s * second)))
+  schedule = simulate(() => count_and_stop(3, after: 1s * second))
   expect_books_balance(schedule)
 }
 
 // Both first counts end at 31s. One detector asks for more at 36s, as the other's is being logged.
 test "a detector that asked before a stop, and is answered after it, isn't given a count"
     with Bench = FakeBench {} {
-  schedule = tasks.cancel_when(() => count_vials(2, time_to_log: 5s), () => sim.sleep(38s))
+  schedule = count_and_stop(2, after: 38s, time_to_log: 5s)
   expect schedule.started == 2 and schedule.recorded == 2
 }
 
-// One detector's first clearing fails after a second, and its next runs from 11s to 12s. The other
-// detector waits for that.
-fn stop_while_clearing(after: Duration) -> Schedule {
-  tasks.cancel_when(() => count_vials(2), () => sim.sleep(after))
-}
-
+// In the next three tests, one detector's first clearing fails after a second, and its next runs
+// from 11s to 12s. The other detector waits for that.
 test "a detector that's waiting when the run is stopped isn't given a count"
     with Bench = FakeBench { mishaps: [:breaks_off] } {
-  schedule = stop_while_clearing(each(5s, 11.5s))
+  schedule = count_and_stop(2, after: each(5s, 11.5s))
   expect schedule.started == 0 and Bench.books().begun == 0
 }
 
 test "a stop between two attempts at clearing still gets its one attempt"
     with Bench = FakeBench { mishaps: [:breaks_off] } {
-  schedule = stop_while_clearing(5s)
+  schedule = count_and_stop(2, after: 5s)
   expect schedule.stations.map(station => station.activity) == [:ready, :ready]
 }
 
 test "an attempt at clearing that's under way at a stop is the last"
     with Bench = FakeBench { mishaps: [:breaks_off] } {
-  schedule = stop_while_clearing(0.5s)
+  schedule = count_and_stop(2, after: 0.5s)
   expect schedule.stations.map(station => station.activity) == [:out_of_service, :ready]
 }
 
@@ -407,7 +402,7 @@ test "an attempt at clearing that's under way at a stop is the last"
 test "a clearing that's under way at a stop, and succeeds, isn't made again"
     with Bench = FakeBench { mishaps: [:breaks_off, :nothing] } {
   began = Clock.monotonic()
-  schedule = tasks.cancel_when(() => count_vials(1), () => sim.sleep(41.5s))
+  schedule = count_and_stop(1, after: 41.5s)
   expect schedule.aborted == 1 and Clock.monotonic() - began == 42s
 }
 
@@ -417,7 +412,7 @@ const jam: List<Mishap> = [:breaks_off, :breaks_off, :breaks_off, :breaks_off, :
 test "a detector that can't be cleared rests for a minute, and goes on with its sample"
     with Bench = FakeBench { mishaps: jam } {
   began = Clock.monotonic()
-  schedule = tasks.cancel_when(() => count_vials(1), () => sim.sleep(130s))
+  schedule = count_and_stop(1, after: 130s)
   expect Bench.books().last_begun_at == began + 64s + 60s + 1s
   expect schedule.jobs.map(job => job.progress.tallies.size) == [1, 0, 0]
 }
@@ -427,7 +422,7 @@ test "a stop cuts that rest short, and leaves one attempt at clearing" (is_still
       mishaps: if is_still_jammed { [Mishap.breaks_off] + jam } else { jam },
     } {
   began = Clock.monotonic()
-  schedule = tasks.cancel_when(() => count_vials(1), () => sim.sleep(70s))
+  schedule = count_and_stop(1, after: 70s)
   expect Clock.monotonic() - began == 71s and schedule.started == 1
   expect schedule.stations[0].activity == if is_still_jammed { :out_of_service } else { :ready }
 }
@@ -435,15 +430,15 @@ test "a stop cuts that rest short, and leaves one attempt at clearing" (is_still
 // The counts fail at 1s, 12s and 23s, and the detector is empty at 34s.
 test "a stop cuts short the rest of a detector that's empty" with Bench = FakeBench {} {
   began = Clock.monotonic()
-  outage = Outage { from: began, length: 1h }
-  schedule = tasks.cancel_when(() => count_vials(1, outage), () => sim.sleep(50s))
+  Bench.plan_outage(Outage { from: began, length: 1h })
+  schedule = count_and_stop(1, after: 50s)
   expect Clock.monotonic() - began == 50s and schedule.started == 3
   expect schedule.stations[0].activity is :ready
 }
 
 // One detector rests from 34s to 94s. The other ends its first slice at 61s, and then a background.
 test "the other detectors carry on while one rests" with Bench = FakeBench {} {
-  outage = Outage { from: Clock.monotonic(), length: 1h, detector_count: 1 }
-  schedule = tasks.cancel_when(() => count_vials(2, outage), () => sim.sleep(90s))
+  Bench.plan_outage(Outage { from: Clock.monotonic(), length: 1h, detector_count: 1 })
+  schedule = count_and_stop(2, after: 90s)
   expect schedule.stations[0].rests_in_a_row == 1 and schedule.recorded == 3
 }

@@ -22,11 +22,24 @@ pub type Mishap = nothing | hangs | breaks_off | too_much_live_time
 
 pub data Delivered { detector: Size, order: Order, reading: Reading }
 
-pub shared port Bench = FakeBench { begin, end, empty, next_mishap, is_sound, books }
+pub shared port Bench = FakeBench {
+  begin,
+  end,
+  empty,
+  next_mishap,
+  is_sound,
+  books,
+  plan_outage,
+  outage,
+  plan_silence,
+  is_silent,
+}
 
 pub data FakeBench {
   mishaps: List<Mishap> = [],
   repeated: List<Mishap> = [],  // These follow `mishaps`, over and over.
+  planned_outage: Outage? = none,
+  planned_silence: Silence? = none,
   chambers: List<Chamber> = List.filled(3, Chamber {}),
   mishap_count: Int = 0,
   begun: Int = 0,
@@ -61,6 +74,19 @@ pub fn FakeBench.books(self) -> FakeBench { self }
 
 pub fn FakeBench.is_sound(self) -> Bool { are_sound(@chambers) }
 
+pub fn FakeBench.plan_outage(edit self, outage: Outage) { @planned_outage = outage }
+
+pub fn FakeBench.outage(self) -> Outage? { @planned_outage }
+
+pub fn FakeBench.plan_silence(edit self, silence: Silence) { @planned_silence = silence }
+
+pub fn FakeBench.is_silent(self, detector: Size, now: MonotonicTime) -> Bool {
+  @planned_silence is some(silence) and detector < silence.detector_count and now >= silence.from
+}
+
+// From this time on, the first few detectors answer, but count nothing.
+pub data Silence { from: MonotonicTime, detector_count: Int }
+
 // A time in which the first few detectors fail any count, and perhaps any clearing. They do so as
 // soon as they're asked, unless they hang.
 pub data Outage {
@@ -77,7 +103,7 @@ fn Outage.strike(self, detector: Size) {
   fail Fault { reason: "no power" }
 }
 
-pub data FakeInstrument { detector: Size, outage: Outage?, silent_from: MonotonicTime? }
+pub data FakeInstrument { detector: Size }
 
 fn next_mishap(place: Str) -> Mishap { Bench.next_mishap(sim.should_fail(place)) }
 
@@ -87,7 +113,7 @@ fn pass_time(time: Duration) {
 
 pub FakeInstrument is Instrument {
   fn clear(edit self) {
-    if @outage is some(outage) and outage.spoils_clearing { outage.strike(@detector) }
+    if Bench.outage() is some(outage) and outage.spoils_clearing { outage.strike(@detector) }
 
     mishap = next_mishap("clear")
     pass_time(if mishap is :hangs { forever } else { 1s })
@@ -97,7 +123,7 @@ pub FakeInstrument is Instrument {
 
   fn count(edit self, order: Order) -> Reading {
     Bench.begin(@detector, order, Clock.monotonic())
-    if @outage is some(outage) { outage.strike(@detector) }
+    if Bench.outage() is some(outage) { outage.strike(@detector) }
 
     mishap = next_mishap("count")
     preset = 1s * order.count.seconds
@@ -107,7 +133,7 @@ pub FakeInstrument is Instrument {
 
     vial = Vial.from_name(order.sample_name) else panic("only vials are listed")
     rate = 1 + @detector + if order.count.subject is :sample { vial.net_rate } else { 0 }
-    is_silent = @silent_from is some(from) and Clock.monotonic() >= from
+    is_silent = Bench.is_silent(@detector, Clock.monotonic())
     counts = if is_silent { 0 } else { rate * order.count.seconds }
     reading = Reading { live_time: preset, counts }
     Bench.end(Delivered { detector: @detector, order, reading })
